@@ -1,0 +1,20 @@
+# Notes
+
+## Open questions
+- Should a manuscript that nobody has queried yet be held back? It has zero unresolved queries, so
+  a typesetter can get it at once. An author who wants it edited first adds the typesetter later.
+- Can a stet be lifted? The spec says that the span must stay as written, so here it can't.
+- Who puts people on a book? The spec doesn't say. Here anyone may sign up, whoever uploads a
+  manuscript is its author, and the author names its editors and typesetters.
+
+## Rules that must always hold
+1. My query keeps pointing at the same words, however the passages before it grow or shrink.
+2. Words that I marked stet, and wording that I accepted, are never changed by another edit, even
+   when requests arrive together.
+3. An edit that's refused changes nothing: the text is as it was, and the query is still open.
+4. Accepting an edit puts exactly the suggested wording in place of exactly the queried words.
+   Nothing else changes my text.
+5. A typesetter never gets the text while a query is unresolved, and can get it once none is.
+6. Only the book's author settles a query or marks a stet, and a query is settled once. Only its
+   editors raise queries, and nobody outside its team sees any of it.
+7. What the service said it saved is still there after a crash.

@@ -1,24 +1,70 @@
 // The routes that take in a manuscript and give out its text.
+import error
 import json { Json }
 import server/http { Created, Reply, Request, Response, SignedIn }
 import server/private_rows { Private }
 import server/verbs { Verbs }
-import ./state { database, max_text_size, Prose }
+import ./access { Viewer }
+import ./state {
+  database, max_manuscripts_per_author, max_text_size, Prose, Role, Seat, State, Title,
+}
 
 // For a body that may hold a whole manuscript. JSON's escapes take up to six bytes for one.
 const whole_book = http.Options { max_body: 6 * max_text_size + 65_536, cpu: 2s }
 
 pub fn add_routes(edit router: http.Router<Text>) {
-  router.with(whole_book, group => group.write("POST /manuscripts", create))
+  router.read("GET /manuscripts", list)
+  router.with(whole_book, group => {
+    group.write("POST /manuscripts", create)
+    group.read("GET /manuscripts/:id", show)
+  })
 }
 
-data Upload is Json { text: Prose }
-data Summary is Json { id: Text }
+// What anyone on the team may know of a manuscript. `role` is the caller's.
+data Summary is Json { id: Text, title: Text, role: Role }
+
+fn summary(state: State, viewer: Viewer) -> Summary {
+  Summary { id: viewer.manuscript(), title: access.title(state, viewer), role: viewer.role }
+}
+
+data Upload is Json { title: Title, text: Prose }
 
 fn create(caller: SignedIn<Text>, request: Request, new: Upload) -> Response {
   database.write(request, caller, (state, tx) => {
+    if state.seats.count_by(it => it.author, tx.user_id) >= max_manuscripts_per_author {
+      fail error.conflict("You have too many manuscripts.", code: "too_many_manuscripts")
+    }
+
     id = tx.new_id()
+    state.titles.insert(id, Private(id, new.title))
     state.texts.insert(id, Private(id, new.text))
-    Created(Summary { id }).respond()
+    state.seats.insert((id, tx.user_id), Seat { role: :author })
+    Created(summary(state, access.viewer_for(state, caller, id))).respond()
+  })
+}
+
+type PageSize = Int where 1 <= it <= 200
+data Wanted is http.Query { from: Text = "", limit: PageSize = 50 }
+
+data Summaries { manuscripts: List<Summary>, next: Text? }
+Summaries is Json { writes_null = true }
+
+fn list(caller: SignedIn<Text>, request: Request, wanted: Wanted) -> Summaries {
+  database.read(request, state => {
+    seats = state.seats.all_with_key(it => it.member, caller.id)
+    page = seats.page(wanted.from, wanted.limit, ((id, _), _) => {
+      summary(state, access.viewer_for(state, caller, id))
+    })
+
+    Summaries { manuscripts: page.items, next: page.next }
+  })
+}
+
+data Manuscript is Json { id: Text, title: Text, text: Text }
+
+fn show(caller: SignedIn<Text>, request: Request, id: Str) -> Manuscript {
+  database.read(request, state => {
+    viewer = access.viewer_for(state, caller, id)
+    Manuscript { id, title: access.title(state, viewer), text: access.text(state, viewer) }
   })
 }

@@ -1,5 +1,5 @@
-import server/scenarios { anonymous, kill, start, stored_rows }
-import ./scenes { log_in, sign_up, upload, with_server }
+import server/scenarios { anonymous, kill, start }
+import ./scenes { log_in, refusal, sign_up, upload, with_server }
 
 with scenarios
 
@@ -14,11 +14,44 @@ test "an upload needs a token that's still good" {
   })
 }
 
-test "an upload survives a crash" {
+test "a manuscript comes back exactly as it was sent, even after a crash" {
   with_server(() => {
-    _ = upload(sign_up("ann"), "one")
+    ann = sign_up("ann")
+    text = each("", "“Café,” she said.\r\n\n\t\"🐋\" ")
+    id = upload(ann, text).text_at("id")
     kill()
     start([])
-    expect stored_rows("texts").size == 1
+    expect ann.get("/manuscripts/{id}").text_at("text") == text
+    expect ann.get("/manuscripts/{id}").text_at("title") == "By ann"
+    expect sign_up("bo").get("/manuscripts/{id}").status() == 404
+  })
+}
+
+test "a manuscript needs a title" {
+  with_server(() => {
+    expect sign_up("ann").post("/manuscripts", `{"title":" ","text":"one"}`).status() == 400
+  })
+}
+
+test "a member lists their own manuscripts, in pages" {
+  with_server(() => {
+    ann = sign_up("ann")
+    ids = List.filled_by(3, _ => upload(ann, "one").text_at("id"))
+    _ = upload(sign_up("bo"), "two")
+
+    first = ann.get("/manuscripts?limit=2")
+    second = ann.get("/manuscripts?limit=2&from={first.text_at("next")}")
+    expect first.int_at("manuscripts.size") == 2 and second.int_at("manuscripts.size") == 1
+    expect ids.all(id => first.contains(id) or second.contains(id))
+    expect second.text_at("manuscripts.0.role") == "author" and second.json_at("next") == "null"
+  })
+}
+
+test "an author has at most 200 manuscripts" {
+  with_server(() => {
+    ann = sign_up("ann")
+    for _ in 0..200 { expect upload(ann, "one").status() == 201 }
+    expect refusal(upload(ann, "one")) == "409 too_many_manuscripts"
+    expect upload(sign_up("bo"), "one").status() == 201
   })
 }

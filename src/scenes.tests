@@ -15,5 +15,11 @@ fn enter(path: Str, name: Str) -> TestClient {
 }
 
 pub fn upload(author: TestClient, text: Str) -> Reply {
-  author.post("/manuscripts", json.object().put("text", text).finish())
+  author.post(
+    "/manuscripts",
+    json.object().put("title", "By {author.name}").put("text", text).finish(),
+  )
 }
+
+// Returns a reply's status and its error's code, as in "409 conflict".
+pub fn refusal(reply: Reply) -> Text { "{reply.status()} {reply.text_at("error")}" }

@@ -5,22 +5,56 @@ import server/store
 
 // War and Peace is about 3.2 MB.
 pub const max_text_size = 4_000_000
+pub const max_manuscripts_per_author = 200
 
 pub type Prose = Text where it.size <= max_text_size
+pub type Title = Text where not it.is_blank() and it.size <= 1_000, "must have 1 to 1,000 bytes"
+
+pub type Role = author | editor | typesetter
+
+// One member's place on one manuscript's team.
+pub data Seat { role: Role }
+
+pub data SeatIndexes { member: store.Index<Text>, author: store.Index<Text> }
+
+pub SeatIndexes is store.Indexes<(Text, Text), Seat> {
+  fn add_keys(edit self, key: (Text, Text), seat: Seat) {
+    @member.add(key.1)
+    if seat.role is :author { @author.add(key.1) }
+  }
+}
 
 // Keys begin with a manuscript's id. That id is also the owner of each `Private` row, so such a row
 // can only be read through src/access.stet.
-pub type State { pub texts: store.Table<Text, Private<Prose>> = store.Table() }
+pub type State {
+  pub titles: store.Table<Text, Private<Title>> = store.Table(),
+  pub texts: store.Table<Text, Private<Prose>> = store.Table(),
+  // By manuscript and member.
+  pub seats: store.Table<(Text, Text), Seat, store.InMemory, SeatIndexes> = store.Table(),
+}
+
 pub State is store.Tables
 
 pub const database = saved_state.Database<State>.new()
+
+pub fn State.role(self, manuscript: Str, member: Str) -> Role? {
+  @seats.get((manuscript, member))?.role
+}
 
 pub State is saved_state.Stored {
   keeps_members = true
 
   fn rules(before: State, after: State, edit tx: Tx) {
-    State { texts } = after  // A new table won't compile until it's listed here.
+    State { titles, texts, seats } = after  // A new table won't compile until it's listed here.
 
+    tx.guard_rule("a title never changes", titles.all_old_rows(before.titles, _ => false))
     tx.guard_rule("a text never changes", texts.all_old_rows(before.texts, _ => false))
+
+    author_is_uploader = seats.all_changes(before.seats, ((id, member), was, now) => {
+      is_upload = not before.titles.has(id) and member == tx.user_id
+      was?.role != :author and (now?.role != :author or is_upload)
+    })
+
+    tx.guard_rule("a manuscript's author is whoever uploaded it, for good", author_is_uploader)
   }
 }

@@ -1,17 +1,36 @@
 // These tests break each of `State.rules` on purpose. The routes never do, so nothing else would
 // notice if a rule were weakened.
 
-// Returns whether the rules let `user_id` make this edit to a State with one manuscript, "m".
+// Returns whether the rules let `user_id` make this edit to a State with one manuscript, "m",
+// whose author is Ann.
 fn is_allowed(user_id: Str, make_edit: fn(edit State)) -> Bool {
   var before = State {}
   before.texts.put("m", Private<Prose>("m", "one two"))
+  before.titles.put("m", Private<Title>("m", "Numbers"))
+  seat(edit before, "m", "ann", :author)
   var after = copy before, tx = saved_state.fake_tx(user_id, Moment.epoch())
   make_edit(edit after)
   saved_state.run_rules(before, after, edit tx)
   tx.broken_rule is none
 }
 
+fn seat(edit state: State, id: Str, member: Str, role: Role) {
+  state.seats.put((id, member), Seat { role })
+}
+
+test "a title never changes" {
+  expect not is_allowed("ann", state => state.titles.put("m", Private<Title>("m", "Words")))
+}
+
 test "a text never changes" {
   expect is_allowed("ann", state => state.texts.put("n", Private<Prose>("n", "three")))
   expect not is_allowed("ann", state => state.texts.put("m", Private<Prose>("m", "three")))
+}
+
+test "a manuscript's author is whoever uploaded it, for good" {
+  expect is_allowed("bo", state => seat(edit state, "n", "bo", :author))
+  expect not is_allowed("bo", state => seat(edit state, "n", "cy", :author))
+  expect not is_allowed("bo", state => seat(edit state, "m", "bo", :author))
+  expect not is_allowed("ann", state => seat(edit state, "m", "ann", :editor))
+  expect not is_allowed("ann", state => state.seats.remove(("m", "ann")))
 }

@@ -1,0 +1,29 @@
+// Who may do what. Handlers look inside a manuscript's rows only through these functions.
+import error
+import server/http
+import server/private_rows { Private, Reader }
+import ./state { Prose, Role, State, Title }
+
+// A member of one manuscript's team. Its Reader is private, so handlers can't read rows themselves.
+pub check Viewer { reader: Reader, pub readonly role: Role }
+
+// Someone who isn't on the team gets 404, as if the manuscript didn't exist.
+pub fn viewer_for(state: State, caller: http.SignedIn<Text>, manuscript: Str) -> Viewer {
+  role = error.found(state.role(manuscript, caller.id))
+  Viewer { reader: private_rows.read_as(manuscript), role }
+}
+
+pub fn Viewer.manuscript(self) -> Str { @reader.owner }
+
+pub fn title(state: State, viewer: Viewer) -> Title {
+  viewer.open(state.titles.get(viewer.manuscript()))
+}
+
+pub fn text(state: State, viewer: Viewer) -> Prose {
+  viewer.open(state.texts.get(viewer.manuscript()))
+}
+
+fn Viewer.open<T: Copy + Owned>(self, row: Private<T>?) -> T {
+  stored = row else panic("a manuscript's rows are saved together with its first seat")
+  stored.read(@reader) else panic("a row is owned by the manuscript in its key")
+}

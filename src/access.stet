@@ -2,15 +2,38 @@
 import error
 import server/http
 import server/private_rows { Private, Reader }
+import server/saved_state { Tx }
 import ./state { Prose, Role, State, Title }
 
 // A member of one manuscript's team. Its Reader is private, so handlers can't read rows themselves.
 pub check Viewer { reader: Reader, pub readonly role: Role }
 
-// Someone who isn't on the team gets 404, as if the manuscript didn't exist.
 pub fn viewer_for(state: State, caller: http.SignedIn<Text>, manuscript: Str) -> Viewer {
-  role = error.found(state.role(manuscript, caller.id))
+  admit(state, caller.id, manuscript)
+}
+
+// The member that a change is made for, which a handler can't set.
+pub fn writer_for(state: State, tx: Tx, manuscript: Str) -> Viewer {
+  admit(state, tx.user_id, manuscript)
+}
+
+// Someone who isn't on the team gets 404, as if the manuscript didn't exist.
+fn admit(state: State, member: Str, manuscript: Str) -> Viewer {
+  role = error.found(state.role(manuscript, member))
   Viewer { reader: private_rows.read_as(manuscript), role }
+}
+
+pub type Action = choose_team
+
+table may(role: Role, action: Action) -> Bool {
+  :author | :choose_team => true
+  _       | _            => false
+}
+
+pub fn Viewer.permit(self, action: Action) {
+  if not may(@role, action) {
+    fail error.forbidden("Your role can't do that.", code: "wrong_role")
+  }
 }
 
 pub fn Viewer.manuscript(self) -> Str { @reader.owner }

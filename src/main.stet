@@ -14,13 +14,15 @@ import ./access
 import ./accounts
 import ./manuscripts
 import ./state { database }
+import ./teams
 
 // A manuscript's rows can only be read for someone on its team.
-claim never uses private_rows.read_as except [access.viewer_for]
+claim never uses private_rows.read_as except [access.viewer_for, access.writer_for]
 
 fn add_routes(edit router: http.Router<Text>) {
   accounts.add_routes(edit router)
   manuscripts.add_routes(edit router)
+  teams.add_routes(edit router)
   router.health("/healthz", () => true)
 }
 

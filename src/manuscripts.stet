@@ -39,7 +39,7 @@ fn create(caller: SignedIn<Text>, request: Request, new: Upload) -> Response {
     state.titles.insert(id, Private(id, new.title))
     state.texts.insert(id, Private(id, new.text))
     state.seats.insert((id, tx.user_id), Seat { role: :author })
-    Created(summary(state, access.viewer_for(state, caller, id))).respond()
+    Created(summary(state, access.writer_for(state, tx, id))).respond()
   })
 }
 

@@ -23,3 +23,19 @@ pub fn upload(author: TestClient, text: Str) -> Reply {
 
 // Returns a reply's status and its error's code, as in "409 conflict".
 pub fn refusal(reply: Reply) -> Text { "{reply.status()} {reply.text_at("error")}" }
+
+pub fn set_role(client: TestClient, path: Str, name: Str, role: Str) -> Reply {
+  client.put("{path}/team/{name}", json.object().put("role", role).finish())
+}
+
+// A manuscript with one member in each role.
+pub data Book { path: Text, author: TestClient, editor: TestClient, typesetter: TestClient }
+
+// The members are ann, ed and ty, with `team` before each name.
+pub fn new_book(text: Str, team: Str = "") -> Book {
+  (author, editor, typesetter) = (sign_up("{team}ann"), sign_up("{team}ed"), sign_up("{team}ty"))
+  path = "/manuscripts/{upload(author, text).text_at("id")}"
+  expect set_role(author, path, editor.name, "editor").status() == 204
+  expect set_role(author, path, typesetter.name, "typesetter").status() == 204
+  Book { path, author, editor, typesetter }
+}

@@ -56,5 +56,10 @@ pub State is saved_state.Stored {
     })
 
     tx.guard_rule("a manuscript's author is whoever uploaded it, for good", author_is_uploader)
+
+    author_chooses_team =
+      seats.all_changes(before.seats, ((id, _), _, _) => { after.role(id, tx.user_id) == :author })
+
+    tx.guard_rule("only its author chooses a manuscript's team", author_chooses_team)
   }
 }

@@ -2,12 +2,13 @@
 // notice if a rule were weakened.
 
 // Returns whether the rules let `user_id` make this edit to a State with one manuscript, "m",
-// whose author is Ann.
+// whose author is Ann and whose editor is Ed.
 fn is_allowed(user_id: Str, make_edit: fn(edit State)) -> Bool {
   var before = State {}
   before.texts.put("m", Private<Prose>("m", "one two"))
   before.titles.put("m", Private<Title>("m", "Numbers"))
   seat(edit before, "m", "ann", :author)
+  seat(edit before, "m", "ed", :editor)
   var after = copy before, tx = saved_state.fake_tx(user_id, Moment.epoch())
   make_edit(edit after)
   saved_state.run_rules(before, after, edit tx)
@@ -33,4 +34,11 @@ test "a manuscript's author is whoever uploaded it, for good" {
   expect not is_allowed("bo", state => seat(edit state, "m", "bo", :author))
   expect not is_allowed("ann", state => seat(edit state, "m", "ann", :editor))
   expect not is_allowed("ann", state => state.seats.remove(("m", "ann")))
+}
+
+test "only its author chooses a manuscript's team" {
+  expect is_allowed("ann", state => seat(edit state, "m", "bo", :editor))
+  expect is_allowed("ann", state => state.seats.remove(("m", "ed")))
+  expect not is_allowed("ed", state => seat(edit state, "m", "bo", :editor))
+  expect not is_allowed("bo", state => state.seats.remove(("m", "ed")))
 }

@@ -1,0 +1,39 @@
+// Tests that find every route by themselves, including any that's added later.
+import server/access_test { Customer }
+import server/request_search
+import server/scenarios
+import ./scenes { log_in, new_book, set_role, sign_up, with_server }
+
+with scenarios
+
+// A customer is one book and its team.
+fn set_up_customer(name: Str) -> Customer {
+  book = new_book("one two three four by {name}", team: name)
+  (spare_editor, spare_session) = (sign_up("{name}spare"), log_in(book.author.name))
+  _ = set_role(book.author, book.path, spare_editor.name, "editor")
+  Customer {
+    people: [book.author, book.editor, book.typesetter],
+    refused: [
+      (book.editor, "PUT DELETE /manuscripts/:id/*"),
+      (book.typesetter, "PUT DELETE /manuscripts/:id/*"),
+    ],
+    leavers: [
+      (spare_editor, book.author.new_request("DELETE", "{book.path}/team/{spare_editor.name}", "")),
+      (spare_session, spare_session.new_request("POST", "/logout", "")),
+    ],
+  }
+}
+
+test "each route keeps books apart" {
+  set_time_limit(5m)
+
+  // An author may put anyone on their own book, including someone who works on another.
+  exceptions: List<access_test.Exception> = [
+    :shared_input("PUT /manuscripts/:id/team/:name", "name"),
+  ]
+  access_test.run(with_server, set_up_customer, exceptions)
+}
+
+test "no sequence of requests breaks a rule" (seed: request_search.Seed) {
+  request_search.run(with_server, seed, set_up_customer)
+}

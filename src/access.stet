@@ -3,7 +3,9 @@ import error
 import server/http
 import server/private_rows { Private, Reader }
 import server/saved_state { Tx }
-import ./state { Prose, Role, State, Title }
+import ./markup { Markup }
+import ./spans { Prose }
+import ./state { Query, Role, State, Title }
 
 // A member of one manuscript's team. Its Reader is private, so handlers can't read rows themselves.
 pub check Viewer { reader: Reader, pub readonly role: Role }
@@ -23,11 +25,13 @@ fn admit(state: State, member: Str, manuscript: Str) -> Viewer {
   Viewer { reader: private_rows.read_as(manuscript), role }
 }
 
-pub type Action = choose_team
+pub type Action = choose_team | raise_query | read_queries
 
 table may(role: Role, action: Action) -> Bool {
-  :author | :choose_team => true
-  _       | _            => false
+  :author            | :choose_team  => true
+  :editor            | :raise_query  => true
+  :author or :editor | :read_queries => true
+  _                  | _             => false
 }
 
 pub fn Viewer.permit(self, action: Action) {
@@ -44,6 +48,17 @@ pub fn title(state: State, viewer: Viewer) -> Title {
 
 pub fn text(state: State, viewer: Viewer) -> Prose {
   viewer.open(state.texts.get(viewer.manuscript()))
+}
+
+// Returns the markup, if the viewer may do `action` with it.
+pub fn markup(state: State, viewer: Viewer, action: Action) -> Markup {
+  viewer.permit(action)
+  viewer.open(state.markups.get(viewer.manuscript()))
+}
+
+pub fn query(state: State, viewer: Viewer, number: Int) -> Query {
+  viewer.permit(:read_queries)
+  viewer.open(some(error.found(state.queries.get((viewer.manuscript(), number)))))
 }
 
 fn Viewer.open<T: Copy + Owned>(self, row: Private<T>?) -> T {

@@ -13,6 +13,7 @@ import server/saved_state
 import ./access
 import ./accounts
 import ./manuscripts
+import ./queries
 import ./state { database }
 import ./teams
 
@@ -23,6 +24,7 @@ fn add_routes(edit router: http.Router<Text>) {
   accounts.add_routes(edit router)
   manuscripts.add_routes(edit router)
   teams.add_routes(edit router)
+  queries.add_routes(edit router)
   router.health("/healthz", () => true)
 }
 
@@ -34,7 +36,9 @@ fn main() {
   system.private_file_modes()  // so that this machine's other users can't read what it saves
   host = settings.host("HOST") else "127.0.0.1"
   port = settings.port("PORT") else 8080
-  http_config = http.Config { max_body: 65_536, logged_params: ["id"] }
+
+  // A body has room for the longest query, even if every byte of it is escaped.
+  http_config = http.Config { max_body: 160_000, logged_params: ["id", "number"] }
 
   // Check the settings first, since opening the data may upgrade it, and that can't be undone.
   http_config.validate(host)

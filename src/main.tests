@@ -11,11 +11,14 @@ fn set_up_customer(name: Str) -> Customer {
   book = new_book("one two three four by {name}", team: name)
   (spare_editor, spare_session) = (sign_up("{name}spare"), log_in(book.author.name))
   _ = set_role(book.author, book.path, spare_editor.name, "editor")
+  _ = book.suggest("one", "1 for {name}")
+  _ = book.ask("two")
   Customer {
     people: [book.author, book.editor, book.typesetter],
     refused: [
       (book.editor, "PUT DELETE /manuscripts/:id/*"),
-      (book.typesetter, "PUT DELETE /manuscripts/:id/*"),
+      (book.typesetter, "PUT POST DELETE /manuscripts/:id/*"),
+      (book.typesetter, "GET /manuscripts/:id/queries/*"),
     ],
     leavers: [
       (spare_editor, book.author.new_request("DELETE", "{book.path}/team/{spare_editor.name}", "")),

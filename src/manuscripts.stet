@@ -5,9 +5,9 @@ import server/http { Created, Reply, Request, Response, SignedIn }
 import server/private_rows { Private }
 import server/verbs { Verbs }
 import ./access { Viewer }
-import ./state {
-  database, max_manuscripts_per_author, max_text_size, Prose, Role, Seat, State, Title,
-}
+import ./markup { Markup }
+import ./spans { max_text_size, Prose }
+import ./state { database, max_manuscripts_per_author, Role, Seat, State, Title }
 
 // For a body that may hold a whole manuscript. JSON's escapes take up to six bytes for one.
 const whole_book = http.Options { max_body: 6 * max_text_size + 65_536, cpu: 2s }
@@ -38,6 +38,7 @@ fn create(caller: SignedIn<Text>, request: Request, new: Upload) -> Response {
     id = tx.new_id()
     state.titles.insert(id, Private(id, new.title))
     state.texts.insert(id, Private(id, new.text))
+    state.markups.insert(id, Private(id, Markup()))
     state.seats.insert((id, tx.user_id), Seat { role: :author })
     Created(summary(state, access.writer_for(state, tx, id))).respond()
   })

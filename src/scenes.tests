@@ -39,3 +39,22 @@ pub fn new_book(text: Str, team: Str = "") -> Book {
   expect set_role(author, path, typesetter.name, "typesetter").status() == 204
   Book { path, author, editor, typesetter }
 }
+
+pub fn Book.text(self) -> Text { @author.get(@path).text_at("text") }
+
+pub fn Book.query(self, number: Int) -> Reply { @author.get("{@path}/queries/{number}") }
+
+// The fields that point at the first `quote` in the text as it is now.
+fn Book.passage(self, quote: Str) -> json.Writer {
+  start = @text().find_bytes(quote) else panic("the text doesn't have that quote")
+  json.object().put("start", start).put("quote", quote)
+}
+
+pub fn Book.ask(self, quote: Str) -> Reply {
+  @editor.post("{@path}/queries", @passage(quote).put("question", "Is this right?").finish())
+}
+
+pub fn Book.suggest(self, quote: Str, wording: Str) -> Reply {
+  fields = @passage(quote).put("question", "Better?").put("wording", wording)
+  @editor.post("{@path}/queries", fields.finish())
+}

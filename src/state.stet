@@ -2,13 +2,17 @@
 import server/private_rows { Private }
 import server/saved_state { Tx }
 import server/store
+import ./markup { Markup }
+import ./spans { Prose }
 
-// War and Peace is about 3.2 MB.
-pub const max_text_size = 4_000_000
 pub const max_manuscripts_per_author = 200
 
-pub type Prose = Text where it.size <= max_text_size
 pub type Title = Text where not it.is_blank() and it.size <= 1_000, "must have 1 to 1,000 bytes"
+pub type Remark = Text where not it.is_blank() and it.size <= 4_000, "must have 1 to 4,000 bytes"
+pub type Words = Text where it.size <= 10_000
+
+// What an editor wrote. Its place and status are in the manuscript's Markup. `raised_by` is a name.
+pub data Query { quote: Words, question: Remark, wording: Words?, raised_by: Text }
 
 pub type Role = author | editor | typesetter
 
@@ -29,6 +33,9 @@ pub SeatIndexes is store.Indexes<(Text, Text), Seat> {
 pub type State {
   pub titles: store.Table<Text, Private<Title>> = store.Table(),
   pub texts: store.Table<Text, Private<Prose>> = store.Table(),
+  pub markups: store.Table<Text, Private<Markup>> = store.Table(),
+  // By manuscript and number.
+  pub queries: store.Table<(Text, Int), Private<Query>> = store.Table(),
   // By manuscript and member.
   pub seats: store.Table<(Text, Text), Seat, store.InMemory, SeatIndexes> = store.Table(),
 }
@@ -45,7 +52,8 @@ pub State is saved_state.Stored {
   keeps_members = true
 
   fn rules(before: State, after: State, edit tx: Tx) {
-    State { titles, texts, seats } = after  // A new table won't compile until it's listed here.
+    // A new table won't compile until it's listed here.
+    State { titles, texts, markups: _, queries, seats } = after
 
     tx.guard_rule("a title never changes", titles.all_old_rows(before.titles, _ => false))
     tx.guard_rule("a text never changes", texts.all_old_rows(before.texts, _ => false))
@@ -61,5 +69,11 @@ pub State is saved_state.Stored {
       seats.all_changes(before.seats, ((id, _), _, _) => { after.role(id, tx.user_id) == :author })
 
     tx.guard_rule("only its author chooses a manuscript's team", author_chooses_team)
+
+    editors_raise = queries.all_changes(before.queries, ((id, _), was, _) => {
+      was is none and before.role(id, tx.user_id) == :editor
+    })
+
+    tx.guard_rule("only an editor raises a query, and its words never change", editors_raise)
   }
 }

@@ -9,6 +9,7 @@ fn is_allowed(user_id: Str, make_edit: fn(edit State)) -> Bool {
   before.titles.put("m", Private<Title>("m", "Numbers"))
   seat(edit before, "m", "ann", :author)
   seat(edit before, "m", "ed", :editor)
+  put_query(edit before, 1, "1")
   var after = copy before, tx = saved_state.fake_tx(user_id, Moment.epoch())
   make_edit(edit after)
   saved_state.run_rules(before, after, edit tx)
@@ -41,4 +42,16 @@ test "only its author chooses a manuscript's team" {
   expect is_allowed("ann", state => state.seats.remove(("m", "ed")))
   expect not is_allowed("ed", state => seat(edit state, "m", "bo", :editor))
   expect not is_allowed("bo", state => state.seats.remove(("m", "ed")))
+}
+
+fn put_query(edit state: State, number: Int, wording: Words) {
+  query = Query { quote: "one", question: "Better?", wording, raised_by: "ed" }
+  state.queries.put(("m", number), Private("m", query))
+}
+
+test "only an editor raises a query, and its words never change" {
+  expect is_allowed("ed", state => put_query(edit state, 2, "uno"))
+  expect not is_allowed("ann", state => put_query(edit state, 2, "uno"))
+  expect not is_allowed("ed", state => put_query(edit state, 1, "uno"))
+  expect not is_allowed("ed", state => state.queries.remove(("m", 1)))
 }

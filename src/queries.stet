@@ -1,0 +1,95 @@
+// The routes that raise queries and show them.
+import json { Json }
+import server/http { Created, Reply, Request, Response, SignedIn }
+import server/private_rows { Private }
+import server/verbs { Verbs }
+import ./access
+import ./markup { Markup, Status }
+import ./refusals
+import ./spans { Offset }
+import ./state { database, Query, Remark, Words }
+
+pub fn add_routes(edit router: http.Router<Text>) {
+  router.write("POST /manuscripts/:id/queries", raise)
+  router.read("GET /manuscripts/:id/queries", list)
+  router.read("GET /manuscripts/:id/queries/:number", show)
+}
+
+// `start` and `end` are where the query stands now, and `quote` is what it was raised on.
+data QueryReply {
+  number: Int,
+  status: Status,
+  start: Int,
+  end: Int,
+  quote: Text,
+  question: Text,
+  wording: Text?,
+  raised_by: Text,
+}
+
+QueryReply is Json { writes_null = true }
+
+fn describe(markup: Markup, number: Int, query: Query) -> QueryReply {
+  mark = markup.marks[number - 1]
+  QueryReply {
+    number,
+    status: mark.status,
+    start: mark.span.start,
+    end: mark.span.end,
+    quote: query.quote,
+    question: query.question,
+    wording: query.wording,
+    raised_by: query.raised_by,
+  }
+}
+
+data NewQuery is Json { start: Offset, quote: Words, question: Remark, wording: Words? }
+  where wording != quote, "the wording must differ from the quote"
+
+fn raise(caller: SignedIn<Text>, request: Request, id: Str, new: NewQuery) -> Response {
+  database.write(request, caller, (state, tx) => {
+    viewer = access.writer_for(state, tx, id)
+    var markup = access.markup(state, viewer, :raise_query)
+    span = spans.locate(access.text(state, viewer), new.start, new.quote)
+      else fail refusals.explain(:wrong_quote)
+    number = 1 + (markup.raise(span) catch e { fail refusals.explain(e) })
+    editor = tx.members.get(tx.user_id) else panic("accounts are never removed")
+    query = Query {
+      quote: new.quote,
+      question: new.question,
+      wording: new.wording,
+      raised_by: editor.name,
+    }
+
+    state.markups.put(id, Private(id, markup))
+    state.queries.insert((id, number), Private(id, query))
+    Created(describe(markup, number, query)).respond()
+  })
+}
+
+type PageSize = Int where 1 <= it <= 200
+data Wanted is http.Query { status: Status?, from: Text = "", limit: PageSize = 50 }
+
+data QueriesReply { queries: List<QueryReply>, next: Text? }
+QueriesReply is Json { writes_null = true }
+
+fn list(caller: SignedIn<Text>, request: Request, id: Str, wanted: Wanted) -> QueriesReply {
+  database.read(request, state => {
+    viewer = access.viewer_for(state, caller, id)
+    markup = access.markup(state, viewer, :read_queries)
+    page = state.queries.all().under(id).page(wanted.from, wanted.limit, ((_, number), _) => {
+      if wanted.status is some(status) and markup.marks[number - 1].status != status { return none }
+      describe(markup, number, access.query(state, viewer, number))
+    })
+
+    QueriesReply { queries: page.items, next: page.next }
+  })
+}
+
+fn show(caller: SignedIn<Text>, request: Request, id: Str, number: Int) -> QueryReply {
+  database.read(request, state => {
+    viewer = access.viewer_for(state, caller, id)
+    markup = access.markup(state, viewer, :read_queries)
+    describe(markup, number, access.query(state, viewer, number))
+  })
+}

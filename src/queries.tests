@@ -1,0 +1,67 @@
+import server/scenarios
+import ./scenes { new_book, refusal, with_server }
+
+with scenarios
+
+test "an editor raises a query, which the author can read" {
+  with_server(() => {
+    book = new_book("“One” two")
+    expect book.suggest("two", "2").status() == 201
+    expect json.decode<QueryReply>(book.query(1).body) == QueryReply {
+      number: 1,
+      status: :open,
+      start: 10,
+      end: 13,
+      quote: "two",
+      question: "Better?",
+      wording: "2",
+      raised_by: "ed",
+    }
+
+    expect book.ask("One").json_at("wording") == "null"
+    expect book.author.get("{book.path}/queries/{each(-1, 0, 3)}").status() == 404
+  })
+}
+
+test "a query has to match the text, ask something and suggest a change" {
+  with_server(() => {
+    book = new_book("é two")
+    for (fields, status) in [
+      (`"start":2,"quote":"two","question":"Why?"`, 409),
+      (`"start":1,"quote":"","question":"Why?"`, 409),
+      (`"start":7,"quote":"","question":"Why?"`, 409),
+      (`"start":-1,"quote":"","question":"Why?"`, 400),
+      (`"start":3,"quote":"two","question":" "`, 400),
+      (`"start":3,"quote":"two","question":"Why?","wording":"two"`, 400),
+      (`"start":3,"quote":"two","question":"Why?"`, 201),
+    ] {
+      expect book.editor.post("{book.path}/queries", "\{{fields}}").status() == status
+    }
+
+    expect book.author.get("{book.path}/queries").int_at("queries.size") == 1
+  })
+}
+
+test "only an editor raises a query, and a typesetter can't read one" {
+  with_server(() => {
+    book = new_book("one")
+    for member in [book.author, book.typesetter] {
+      expect refusal(scenes.Book { ..book, editor: member }.ask("one")) == "403 wrong_role"
+    }
+
+    _ = book.ask("one")
+    expect book.typesetter.get("{book.path}/queries").status() == 403
+    expect book.typesetter.get("{book.path}/queries/1").status() == 403
+  })
+}
+
+test "queries are listed in order, in pages" {
+  with_server(() => {
+    book = new_book("one")
+    for _ in 0..11 { _ = book.ask("one") }
+    first = book.editor.get("{book.path}/queries?limit=9")
+    second = book.editor.get("{book.path}/queries?from={first.text_at("next")}")
+    expect first.int_at("queries.size") == 9 and first.int_at("queries.8.number") == 9
+    expect second.int_at("queries.size") == 2 and second.int_at("queries.1.number") == 11
+  })
+}

@@ -1,0 +1,10 @@
+// What a client is told when its request doesn't suit the manuscript as it now is.
+import error
+import ./markup { Refusal }
+
+pub fn explain(refusal: Refusal) -> error.Error {
+  match refusal {
+    :wrong_quote => error.conflict("The text doesn't have that quote there.", code: "wrong_quote")
+    :too_many_queries => error.conflict("There are too many queries.", code: "too_many_queries")
+  }
+}

@@ -5,7 +5,7 @@ import server/private_rows { Private, Reader }
 import server/saved_state { Tx }
 import ./markup { Markup }
 import ./spans { Prose }
-import ./state { Query, Role, State, Title }
+import ./state { Query, Remark, Role, State, Title }
 
 // A member of one manuscript's team. Its Reader is private, so handlers can't read rows themselves.
 pub check Viewer { reader: Reader, pub readonly role: Role }
@@ -25,13 +25,13 @@ fn admit(state: State, member: Str, manuscript: Str) -> Viewer {
   Viewer { reader: private_rows.read_as(manuscript), role }
 }
 
-pub type Action = choose_team | raise_query | read_queries
+pub type Action = choose_team | raise_query | read_queries | settle_query
 
 table may(role: Role, action: Action) -> Bool {
-  :author            | :choose_team  => true
-  :editor            | :raise_query  => true
-  :author or :editor | :read_queries => true
-  _                  | _             => false
+  :author            | :choose_team or :settle_query => true
+  :editor            | :raise_query                  => true
+  :author or :editor | :read_queries                 => true
+  _                  | _                             => false
 }
 
 pub fn Viewer.permit(self, action: Action) {
@@ -59,6 +59,11 @@ pub fn markup(state: State, viewer: Viewer, action: Action) -> Markup {
 pub fn query(state: State, viewer: Viewer, number: Int) -> Query {
   viewer.permit(:read_queries)
   viewer.open(some(error.found(state.queries.get((viewer.manuscript(), number)))))
+}
+
+pub fn answer(state: State, viewer: Viewer, number: Int) -> Remark? {
+  viewer.permit(:read_queries)
+  viewer.open(some(try state.answers.get((viewer.manuscript(), number))))
 }
 
 fn Viewer.open<T: Copy + Owned>(self, row: Private<T>?) -> T {

@@ -14,17 +14,23 @@ import ./access
 import ./accounts
 import ./manuscripts
 import ./queries
+import ./settling
 import ./state { database }
 import ./teams
 
-// A manuscript's rows can only be read for someone on its team.
-claim never uses private_rows.read_as except [access.viewer_for, access.writer_for]
+// A manuscript's rows can only be read for someone on its team, or to check a change.
+claim never uses private_rows.read_as except [
+  access.viewer_for,
+  access.writer_for,
+  state.State.rules,
+]
 
 fn add_routes(edit router: http.Router<Text>) {
   accounts.add_routes(edit router)
   manuscripts.add_routes(edit router)
   teams.add_routes(edit router)
   queries.add_routes(edit router)
+  settling.add_routes(edit router)
   router.health("/healthz", () => true)
 }
 

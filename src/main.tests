@@ -13,10 +13,12 @@ fn set_up_customer(name: Str) -> Customer {
   _ = set_role(book.author, book.path, spare_editor.name, "editor")
   _ = book.suggest("one", "1 for {name}")
   _ = book.ask("two")
+  _ = (book.suggest("three", "3"), book.reject(3), book.ask("four"), book.answer(4, "Yes, {name}."))
   Customer {
     people: [book.author, book.editor, book.typesetter],
     refused: [
       (book.editor, "PUT DELETE /manuscripts/:id/*"),
+      (book.editor, "POST /manuscripts/:id/queries/:number/*"),
       (book.typesetter, "PUT POST DELETE /manuscripts/:id/*"),
       (book.typesetter, "GET /manuscripts/:id/queries/*"),
     ],

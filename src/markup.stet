@@ -15,7 +15,7 @@ pub type Markup { pub readonly marks: List<Mark> = [] }
 pub Markup is store.Row
 pub Markup is Equal
 
-pub type Refusal = wrong_quote | too_many_queries
+pub type Refusal = wrong_quote | too_many_queries | already_settled | no_wording
 
 pub fn Markup.new() -> Markup { Markup {} }
 
@@ -26,4 +26,12 @@ pub fn Markup.raise(edit self, span: Span) -> Int {
   if @marks.size >= max_queries { fail Refusal.too_many_queries }
   @marks.push(Mark { span })
   @marks.size - 1
+}
+
+// Settles a query without changing the text.
+pub fn Markup.close(edit self, index: Int, status: Status) {
+  require 0 <= index < @marks.size, status is :rejected | :answered
+
+  if @marks[index].status is not :open { fail Refusal.already_settled }
+  @marks[index].status = status
 }

@@ -3,11 +3,11 @@ import json { Json }
 import server/http { Created, Reply, Request, Response, SignedIn }
 import server/private_rows { Private }
 import server/verbs { Verbs }
-import ./access
+import ./access { Viewer }
 import ./markup { Markup, Status }
 import ./refusals
 import ./spans { Offset }
-import ./state { database, Query, Remark, Words }
+import ./state { database, Query, Remark, State, Words }
 
 pub fn add_routes(edit router: http.Router<Text>) {
   router.write("POST /manuscripts/:id/queries", raise)
@@ -16,7 +16,7 @@ pub fn add_routes(edit router: http.Router<Text>) {
 }
 
 // `start` and `end` are where the query stands now, and `quote` is what it was raised on.
-data QueryReply {
+pub data QueryReply {
   number: Int,
   status: Status,
   start: Int,
@@ -25,11 +25,13 @@ data QueryReply {
   question: Text,
   wording: Text?,
   raised_by: Text,
+  answer: Text?,
 }
 
-QueryReply is Json { writes_null = true }
+pub QueryReply is Json { writes_null = true }
 
-fn describe(markup: Markup, number: Int, query: Query) -> QueryReply {
+pub fn describe(state: State, viewer: Viewer, markup: Markup, number: Int) -> QueryReply {
+  query = access.query(state, viewer, number)
   mark = markup.marks[number - 1]
   QueryReply {
     number,
@@ -40,6 +42,7 @@ fn describe(markup: Markup, number: Int, query: Query) -> QueryReply {
     question: query.question,
     wording: query.wording,
     raised_by: query.raised_by,
+    answer: access.answer(state, viewer, number),
   }
 }
 
@@ -63,7 +66,7 @@ fn raise(caller: SignedIn<Text>, request: Request, id: Str, new: NewQuery) -> Re
 
     state.markups.put(id, Private(id, markup))
     state.queries.insert((id, number), Private(id, query))
-    Created(describe(markup, number, query)).respond()
+    Created(describe(state, viewer, markup, number)).respond()
   })
 }
 
@@ -79,7 +82,7 @@ fn list(caller: SignedIn<Text>, request: Request, id: Str, wanted: Wanted) -> Qu
     markup = access.markup(state, viewer, :read_queries)
     page = state.queries.all().under(id).page(wanted.from, wanted.limit, ((_, number), _) => {
       if wanted.status is some(status) and markup.marks[number - 1].status != status { return none }
-      describe(markup, number, access.query(state, viewer, number))
+      describe(state, viewer, markup, number)
     })
 
     QueriesReply { queries: page.items, next: page.next }
@@ -90,6 +93,6 @@ fn show(caller: SignedIn<Text>, request: Request, id: Str, number: Int) -> Query
   database.read(request, state => {
     viewer = access.viewer_for(state, caller, id)
     markup = access.markup(state, viewer, :read_queries)
-    describe(markup, number, access.query(state, viewer, number))
+    describe(state, viewer, markup, number)
   })
 }

@@ -16,6 +16,7 @@ test "an editor raises a query, which the author can read" {
       question: "Better?",
       wording: "2",
       raised_by: "ed",
+      answer: none,
     }
 
     expect book.ask("One").json_at("wording") == "null"

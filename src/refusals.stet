@@ -6,5 +6,7 @@ pub fn explain(refusal: Refusal) -> error.Error {
   match refusal {
     :wrong_quote => error.conflict("The text doesn't have that quote there.", code: "wrong_quote")
     :too_many_queries => error.conflict("There are too many queries.", code: "too_many_queries")
+    :already_settled => error.conflict("The query is already settled.", code: "already_settled")
+    :no_wording => error.conflict("The query suggests no wording. Answer it.", code: "no_wording")
   }
 }

@@ -58,3 +58,11 @@ pub fn Book.suggest(self, quote: Str, wording: Str) -> Reply {
   fields = @passage(quote).put("question", "Better?").put("wording", wording)
   @editor.post("{@path}/queries", fields.finish())
 }
+
+pub fn Book.reject(self, number: Int) -> Reply {
+  @author.post("{@path}/queries/{number}/reject", "")
+}
+
+pub fn Book.answer(self, number: Int, answer: Str) -> Reply {
+  @author.post("{@path}/queries/{number}/answer", json.object().put("answer", answer).finish())
+}

@@ -36,6 +36,7 @@ pub type State {
   pub markups: store.Table<Text, Private<Markup>> = store.Table(),
   // By manuscript and number.
   pub queries: store.Table<(Text, Int), Private<Query>> = store.Table(),
+  pub answers: store.Table<(Text, Int), Private<Remark>> = store.Table(),
   // By manuscript and member.
   pub seats: store.Table<(Text, Text), Seat, store.InMemory, SeatIndexes> = store.Table(),
 }
@@ -53,7 +54,7 @@ pub State is saved_state.Stored {
 
   fn rules(before: State, after: State, edit tx: Tx) {
     // A new table won't compile until it's listed here.
-    State { titles, texts, markups: _, queries, seats } = after
+    State { titles, texts, markups, queries, answers, seats } = after
 
     tx.guard_rule("a title never changes", titles.all_old_rows(before.titles, _ => false))
     tx.guard_rule("a text never changes", texts.all_old_rows(before.texts, _ => false))
@@ -75,5 +76,46 @@ pub State is saved_state.Stored {
     })
 
     tx.guard_rule("only an editor raises a query, and its words never change", editors_raise)
+
+    author_answers = answers.all_changes(before.answers, ((id, _), was, _) => {
+      was is none and before.role(id, tx.user_id) == :author
+    })
+
+    tx.guard_rule("only the author answers a query, and the answer never changes", author_answers)
+
+    settled_once = markups.all_changes(before.markups, (id, was, now) => {
+      compare_markups(id, was, now, keeps_settlements)
+    })
+
+    tx.guard_rule("a query is never dropped, and is settled once", settled_once)
+
+    author_settles = markups.all_changes(before.markups, (id, was, now) => {
+      before.role(id, tx.user_id) == :author or compare_markups(id, was, now, settles_nothing)
+    })
+
+    tx.guard_rule("only the author settles a query", author_settles)
   }
+}
+
+// Tests a change to one manuscript's row in `markups`. A new row is compared with an empty markup,
+// and a row that's removed never passes.
+fn compare_markups(
+  id: Str,
+  was: Private<Markup>?,
+  now: Private<Markup>?,
+  rule: fn(Markup, Markup) -> Bool,
+) -> Bool {
+  reader = private_rows.read_as(id)
+  after = now?.read(reader) else return false
+  rule(was?.read(reader) else Markup(), after)
+}
+
+fn keeps_settlements(before: Markup, after: Markup) -> Bool {
+  before.marks.size <= after.marks.size and every index, mark in before.marks {
+    mark.status is :open or after.marks[index].status == mark.status
+  }
+}
+
+fn settles_nothing(before: Markup, after: Markup) -> Bool {
+  every index, mark in after.marks { mark.status == (before.marks.get(index)?.status else :open) }
 }

@@ -10,6 +10,8 @@ fn is_allowed(user_id: Str, make_edit: fn(edit State)) -> Bool {
   seat(edit before, "m", "ann", :author)
   seat(edit before, "m", "ed", :editor)
   put_query(edit before, 1, "1")
+  put_markup(edit before, [:open, :rejected])
+  put_answer(edit before, 1, "Yes.")
   var after = copy before, tx = saved_state.fake_tx(user_id, Moment.epoch())
   make_edit(edit after)
   saved_state.run_rules(before, after, edit tx)
@@ -54,4 +56,44 @@ test "only an editor raises a query, and its words never change" {
   expect not is_allowed("ann", state => put_query(edit state, 2, "uno"))
   expect not is_allowed("ed", state => put_query(edit state, 1, "uno"))
   expect not is_allowed("ed", state => state.queries.remove(("m", 1)))
+}
+
+fn put_answer(edit state: State, number: Int, answer: Remark) {
+  state.answers.put(("m", number), Private("m", answer))
+}
+
+test "only the author answers a query, and the answer never changes" {
+  expect is_allowed("ann", state => put_answer(edit state, 2, "No."))
+  expect not is_allowed("ed", state => put_answer(edit state, 2, "No."))
+  expect not is_allowed("ann", state => put_answer(edit state, 1, "No."))
+}
+
+// Returns a markup with one query on "one" for each status.
+fn markup_with(statuses: [markup.Status]) -> Markup {
+  var made = Markup()
+  for status in statuses {
+    index = made.raise(spans.Span { start: 0, end: 3 }) catch _ { panic("there's room") }
+    if status is not :open {
+      made.close(index, status) catch _ { panic("it's open") }
+    }
+  }
+
+  made
+}
+
+fn put_markup(edit state: State, statuses: [markup.Status]) {
+  state.markups.put("m", Private("m", markup_with(statuses)))
+}
+
+test "a query is never dropped, and is settled once" {
+  expect is_allowed("ann", state => put_markup(edit state, [:answered, :rejected]))
+  expect not is_allowed("ann", state => put_markup(edit state, [:open, each(:open, :answered)]))
+  expect not is_allowed("ann", state => put_markup(edit state, [:open]))
+  expect not is_allowed("ann", state => state.markups.remove("m"))
+}
+
+test "only the author settles a query" {
+  expect is_allowed("ed", state => put_markup(edit state, [:open, :rejected, :open]))
+  expect not is_allowed("ed", state => put_markup(edit state, [:answered, :rejected]))
+  expect not is_allowed("ed", state => put_markup(edit state, [:open, :rejected, :rejected]))
 }

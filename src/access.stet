@@ -46,7 +46,20 @@ pub fn title(state: State, viewer: Viewer) -> Title {
   viewer.open(state.titles.get(viewer.manuscript()))
 }
 
+// How far a manuscript has come, which anyone on its team may know.
+pub data Progress { open_queries: Int }
+
+pub fn progress(state: State, viewer: Viewer) -> Progress {
+  markup = viewer.open(state.markups.get(viewer.manuscript()))
+  Progress { open_queries: markup.open_count() }
+}
+
+// This is the only way to a manuscript's text, so no route can give it to a typesetter early.
 pub fn text(state: State, viewer: Viewer) -> Prose {
+  if viewer.role is :typesetter and progress(state, viewer).open_queries > 0 {
+    fail error.conflict("The manuscript has unresolved queries.", code: "unresolved_queries")
+  }
+
   viewer.open(state.texts.get(viewer.manuscript()))
 }
 

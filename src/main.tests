@@ -2,6 +2,7 @@
 import server/access_test { Customer }
 import server/request_search
 import server/scenarios
+import server/two_worlds
 import ./scenes { log_in, new_book, set_role, sign_up, with_server }
 
 with scenarios
@@ -41,4 +42,17 @@ test "each route keeps books apart" {
 
 test "no sequence of requests breaks a rule" (seed: request_search.Seed) {
   request_search.run(with_server, seed, set_up_customer)
+}
+
+// This runs in two worlds, and the book is uploaded in only one. Then an outsider and a guest try
+// every route, and the test fails if they're sent anything different.
+test "nobody outside the team can tell that a manuscript exists" {
+  two_worlds.run(with_server, worlds => {
+    (ann, bo) = (set_up_customer("ann").people[0], set_up_customer("bo").people[0])
+    _ = worlds.secretly(
+      owner: ann,
+      outsiders: [bo, scenarios.anonymous()],
+      () => scenes.upload(ann, "a secret plot"),
+    )
+  })
 }

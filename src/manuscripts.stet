@@ -21,10 +21,15 @@ pub fn add_routes(edit router: http.Router<Text>) {
 }
 
 // What anyone on the team may know of a manuscript. `role` is the caller's.
-data Summary is Json { id: Text, title: Text, role: Role }
+data Summary is Json { id: Text, title: Text, role: Role, open_queries: Int }
 
 fn summary(state: State, viewer: Viewer) -> Summary {
-  Summary { id: viewer.manuscript(), title: access.title(state, viewer), role: viewer.role }
+  Summary {
+    id: viewer.manuscript(),
+    title: access.title(state, viewer),
+    role: viewer.role,
+    open_queries: access.progress(state, viewer).open_queries,
+  }
 }
 
 data Upload is Json { title: Title, text: Prose }

@@ -1,5 +1,5 @@
 import server/scenarios { anonymous, kill, start }
-import ./scenes { log_in, refusal, sign_up, upload, with_server }
+import ./scenes { log_in, new_book, refusal, sign_up, upload, with_server }
 
 with scenarios
 
@@ -53,5 +53,34 @@ test "an author has at most 200 manuscripts" {
     for _ in 0..200 { expect upload(ann, "one").status() == 201 }
     expect refusal(upload(ann, "one")) == "409 too_many_manuscripts"
     expect upload(sign_up("bo"), "one").status() == 201
+  })
+}
+
+test "a typesetter gets the text only while no query is open" {
+  with_server(() => {
+    book = new_book("one two")
+    expect book.collect().text_at("text") == "one two"
+
+    _ = (book.suggest("one", "1"), book.ask("two"))
+    expect refusal(book.collect()) == "409 unresolved_queries"
+    expect book.typesetter.get("/manuscripts").int_at("manuscripts.0.open_queries") == 2
+    expect book.editor.get(book.path).text_at("text") == "one two"
+
+    _ = book.answer(2, "Yes.")
+    expect refusal(book.collect()) == "409 unresolved_queries"
+    _ = book.reject(1)
+    expect book.collect().text_at("text") == "one two"
+
+    _ = book.ask("one")
+    expect refusal(book.collect()) == "409 unresolved_queries"
+  })
+}
+
+test "one book's open query doesn't hold up another" {
+  with_server(() => {
+    book = new_book("one")
+    sequel = scenes.Book { ..book, path: "/manuscripts/{upload(book.author, "two").text_at("id")}" }
+    _ = (scenes.set_role(book.author, sequel.path, "ty", "typesetter"), book.ask("one"))
+    expect sequel.collect().text_at("text") == "two"
   })
 }

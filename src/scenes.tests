@@ -66,3 +66,5 @@ pub fn Book.reject(self, number: Int) -> Reply {
 pub fn Book.answer(self, number: Int, answer: Str) -> Reply {
   @author.post("{@path}/queries/{number}/answer", json.object().put("answer", answer).finish())
 }
+
+pub fn Book.collect(self) -> Reply { @typesetter.get(@path) }

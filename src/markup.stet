@@ -1,21 +1,30 @@
 // Where a manuscript's queries stand in its text, and which are still open. This is kept apart from
 // the text and from the queries' words, so that it's cheap to save after every change.
 import server/store
-import ./spans { Span }
+import ./spans { max_text_size, Prose, Span }
 
 pub const max_queries = 10_000
 
 pub type Status = open | accepted | rejected | answered
 
-// A query's place in the text as it is now.
-pub data Mark { span: Span, status: Status = :open }
+// A query's place in the text as it is now. For an accepted query, that's its wording.
+//
+// A query is overtaken once another's edit has changed its words. That has to be remembered, since
+// after a deletion the two spans may only touch.
+pub data Mark { span: Span, status: Status = :open, is_overtaken: Bool = false }
 
-// A query's number is one more than the index of its mark.
-pub type Markup { pub readonly marks: List<Mark> = [] }
+// A query's number is one more than the index of its mark. `revision` counts the accepted edits.
+pub type Markup { pub readonly marks: List<Mark> = [], pub readonly revision: Int = 0 }
 pub Markup is store.Row
 pub Markup is Equal
 
-pub type Refusal = wrong_quote | too_many_queries | already_settled | no_wording
+pub type Refusal =
+  | wrong_quote
+  | too_many_queries
+  | already_settled
+  | no_wording
+  | overlaps_edit
+  | too_long
 
 pub fn Markup.new() -> Markup { Markup {} }
 
@@ -34,4 +43,38 @@ pub fn Markup.close(edit self, index: Int, status: Status) {
 
   if @marks[index].status is not :open { fail Refusal.already_settled }
   @marks[index].status = status
+}
+
+// Puts `wording` in place of a query's words, and moves every mark to suit.
+pub fn Markup.accept(edit self, edit text: Prose, index: Int, wording: Prose) {
+  require 0 <= index < @marks.size
+
+  target = copy @marks[index]
+  replaced = target.span
+  if target.status is not :open { fail Refusal.already_settled }
+  if @overlaps_edit(target) { fail Refusal.overlaps_edit }
+  if text.size - (replaced.end - replaced.start) + wording.size > max_text_size {
+    fail Refusal.too_long
+  }
+
+  text.replace_range(replaced.start, replaced.end, wording)
+  @marks = @marks.map(mark => mark.after_edit(replaced, wording.size))
+  span = Span { start: replaced.start, end: replaced.start + wording.size }
+  @marks[index] = Mark { span, status: :accepted }
+  @revision += 1
+}
+
+fn Markup.overlaps_edit(self, mark: Mark) -> Bool {
+  mark.is_overtaken
+    or @marks.any(other => other.status is :accepted and other.span.overlaps(mark.span))
+}
+
+fn Mark.after_edit(self, replaced: Span, size: spans.Offset) -> Mark {
+  // Two suggestions to insert at one place are rivals, though their spans don't overlap.
+  is_rival = @status is :open and @span == replaced
+  Mark {
+    span: @span.after_edit(replaced, size),
+    status: @status,
+    is_overtaken: @is_overtaken or is_rival or @span.overlaps(replaced),
+  }
 }

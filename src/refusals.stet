@@ -8,5 +8,7 @@ pub fn explain(refusal: Refusal) -> error.Error {
     :too_many_queries => error.conflict("There are too many queries.", code: "too_many_queries")
     :already_settled => error.conflict("The query is already settled.", code: "already_settled")
     :no_wording => error.conflict("The query suggests no wording. Answer it.", code: "no_wording")
+    :overlaps_edit => error.conflict("The edit overlaps an accepted edit.", code: "overlaps_edit")
+    :too_long => error.conflict("The edit would make the text too long.", code: "too_long")
   }
 }

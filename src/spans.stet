@@ -19,3 +19,16 @@ pub fn locate(text: Prose, start: Offset, quote: Str) -> Span? {
   end = start + quote.size
   if (try text.slice(start, end)) == quote { Span { start, end } } else { none }
 }
+
+// Spans that only touch don't overlap, and an empty span overlaps only one that it's strictly
+// inside.
+pub fn Span.overlaps(self, other: Span) -> Bool { @start < other.end and other.start < @end }
+
+// Returns where this span is once the words in `replaced` have given way to `size` bytes of others.
+// Text that's inserted at its edge stays outside it. If the two overlap, it takes in the new words.
+pub fn Span.after_edit(self, replaced: Span, size: Offset) -> Span {
+  growth = size - (replaced.end - replaced.start)
+  if @end <= replaced.start { return self }
+  if @start >= replaced.end { return Span { start: @start + growth, end: @end + growth } }
+  Span { start: min(@start, replaced.start), end: max(@end, replaced.end) + growth }
+}

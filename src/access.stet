@@ -47,11 +47,11 @@ pub fn title(state: State, viewer: Viewer) -> Title {
 }
 
 // How far a manuscript has come, which anyone on its team may know.
-pub data Progress { open_queries: Int }
+pub data Progress { revision: Int, open_queries: Int }
 
 pub fn progress(state: State, viewer: Viewer) -> Progress {
   markup = viewer.open(state.markups.get(viewer.manuscript()))
-  Progress { open_queries: markup.open_count() }
+  Progress { revision: markup.revision, open_queries: markup.open_count() }
 }
 
 // This is the only way to a manuscript's text, so no route can give it to a typesetter early.

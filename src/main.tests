@@ -15,6 +15,7 @@ fn set_up_customer(name: Str) -> Customer {
   _ = book.suggest("one", "1 for {name}")
   _ = book.ask("two")
   _ = (book.suggest("three", "3"), book.reject(3), book.ask("four"), book.answer(4, "Yes, {name}."))
+  _ = (book.suggest(" by", ", says"), book.suggest("by", "from"), book.accept(5))
   Customer {
     people: [book.author, book.editor, book.typesetter],
     refused: [
@@ -47,6 +48,7 @@ test "no sequence of requests breaks a rule" (seed: request_search.Seed) {
 // This runs in two worlds, and the book is uploaded in only one. Then an outsider and a guest try
 // every route, and the test fails if they're sent anything different.
 test "nobody outside the team can tell that a manuscript exists" {
+  set_time_limit(5m)
   two_worlds.run(with_server, worlds => {
     (ann, bo) = (set_up_customer("ann").people[0], set_up_customer("bo").people[0])
     _ = worlds.secretly(
@@ -54,5 +56,9 @@ test "nobody outside the team can tell that a manuscript exists" {
       outsiders: [bo, scenarios.anonymous()],
       () => scenes.upload(ann, "a secret plot"),
     )
+
+    // The test can't make up this request by itself.
+    own_book = "/manuscripts/{bo.get("/manuscripts").text_at("manuscripts.0.id")}"
+    _ = bo.delete("{own_book}/team/{ann.name}")
   })
 }

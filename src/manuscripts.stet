@@ -66,11 +66,16 @@ fn list(caller: SignedIn<Text>, request: Request, wanted: Wanted) -> Summaries {
   })
 }
 
-data Manuscript is Json { id: Text, title: Text, text: Text }
+data Manuscript is Json { id: Text, title: Text, revision: Int, text: Text }
 
 fn show(caller: SignedIn<Text>, request: Request, id: Str) -> Manuscript {
   database.read(request, state => {
     viewer = access.viewer_for(state, caller, id)
-    Manuscript { id, title: access.title(state, viewer), text: access.text(state, viewer) }
+    Manuscript {
+      id,
+      title: access.title(state, viewer),
+      revision: access.progress(state, viewer).revision,
+      text: access.text(state, viewer),
+    }
   })
 }

@@ -19,6 +19,7 @@ pub Markup is store.Row
 pub Markup is Equal
 
 pub type Refusal =
+  | stale_revision
   | wrong_quote
   | too_many_queries
   | already_settled
@@ -29,6 +30,13 @@ pub type Refusal =
 pub fn Markup.new() -> Markup { Markup {} }
 
 pub fn Markup.open_count(self) -> Int { @marks.count(mark => mark.status is :open) }
+
+// Returns the span that a client means. Offsets from an earlier revision are refused, since the
+// same quote may now stand there by chance, and an empty one always does.
+pub fn Markup.locate(self, text: Prose, revision: Int, start: spans.Offset, quote: Str) -> Span {
+  if revision != @revision { fail Refusal.stale_revision }
+  spans.locate(text, start, quote) else fail Refusal.wrong_quote
+}
 
 // Adds an open query, and returns its index.
 pub fn Markup.raise(edit self, span: Span) -> Int {

@@ -15,10 +15,12 @@ pub fn add_routes(edit router: http.Router<Text>) {
   router.read("GET /manuscripts/:id/queries/:number", show)
 }
 
-// `start` and `end` are where the query stands now, and `quote` is what it was raised on.
+// `start` and `end` are where the query stands in the latest `revision` of the text, and
+// `quote` is what it was raised on.
 pub data QueryReply {
   number: Int,
   status: Status,
+  revision: Int,
   start: Int,
   end: Int,
   quote: Text,
@@ -36,6 +38,7 @@ pub fn describe(state: State, viewer: Viewer, markup: Markup, number: Int) -> Qu
   QueryReply {
     number,
     status: mark.status,
+    revision: markup.revision,
     start: mark.span.start,
     end: mark.span.end,
     quote: query.quote,
@@ -46,16 +49,24 @@ pub fn describe(state: State, viewer: Viewer, markup: Markup, number: Int) -> Qu
   }
 }
 
-data NewQuery is Json { start: Offset, quote: Words, question: Remark, wording: Words? }
-  where wording != quote, "the wording must differ from the quote"
+data NewQuery is Json {
+  revision: Int,
+  start: Offset,
+  quote: Words,
+  question: Remark,
+  wording: Words?,
+} where wording != quote, "the wording must differ from the quote"
 
 fn raise(caller: SignedIn<Text>, request: Request, id: Str, new: NewQuery) -> Response {
   database.write(request, caller, (state, tx) => {
     viewer = access.writer_for(state, tx, id)
     var markup = access.markup(state, viewer, :raise_query)
-    span = spans.locate(access.text(state, viewer), new.start, new.quote)
-      else fail refusals.explain(:wrong_quote)
-    number = 1 + (markup.raise(span) catch e { fail refusals.explain(e) })
+    text = access.text(state, viewer)
+    index = markup.raise(markup.locate(text, new.revision, new.start, new.quote)) catch e {
+      fail refusals.explain(e)
+    }
+
+    number = index + 1
     editor = tx.members.get(tx.user_id) else panic("accounts are never removed")
     query = Query {
       quote: new.quote,

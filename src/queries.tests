@@ -10,6 +10,7 @@ test "an editor raises a query, which the author can read" {
     expect json.decode<QueryReply>(book.query(1).body) == QueryReply {
       number: 1,
       status: :open,
+      revision: 0,
       start: 10,
       end: 13,
       quote: "two",
@@ -36,7 +37,8 @@ test "a query has to match the text, ask something and suggest a change" {
       (`"start":3,"quote":"two","question":"Why?","wording":"two"`, 400),
       (`"start":3,"quote":"two","question":"Why?"`, 201),
     ] {
-      expect book.editor.post("{book.path}/queries", "\{{fields}}").status() == status
+      expect book.editor.post("{book.path}/queries", "\{\"revision\":0,{fields}}").status()
+        == status
     }
 
     expect book.author.get("{book.path}/queries").int_at("queries.size") == 1
@@ -64,5 +66,14 @@ test "queries are listed in order, in pages" {
     second = book.editor.get("{book.path}/queries?from={first.text_at("next")}")
     expect first.int_at("queries.size") == 9 and first.int_at("queries.8.number") == 9
     expect second.int_at("queries.size") == 2 and second.int_at("queries.1.number") == 11
+  })
+}
+
+test "a query on an earlier revision is refused, though its quote happens to match" {
+  with_server(() => {
+    book = new_book("so so")
+    _ = (book.suggest("", "so "), book.accept(1))
+    stale = `{"revision":0,"start":3,"quote":"so","question":"Cut the last word?"}`
+    expect refusal(book.editor.post("{book.path}/queries", stale)) == "409 stale_revision"
   })
 }

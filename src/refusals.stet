@@ -4,6 +4,7 @@ import ./markup { Refusal }
 
 pub fn explain(refusal: Refusal) -> error.Error {
   match refusal {
+    :stale_revision => error.conflict("The text has changed. Get it again.", code: "stale_revision")
     :wrong_quote => error.conflict("The text doesn't have that quote there.", code: "wrong_quote")
     :too_many_queries => error.conflict("There are too many queries.", code: "too_many_queries")
     :already_settled => error.conflict("The query is already settled.", code: "already_settled")

@@ -46,8 +46,13 @@ pub fn Book.query(self, number: Int) -> Reply { @author.get("{@path}/queries/{nu
 
 // The fields that point at the first `quote` in the text as it is now.
 fn Book.passage(self, quote: Str) -> json.Writer {
-  start = @text().find_bytes(quote) else panic("the text doesn't have that quote")
-  json.object().put("start", start).put("quote", quote)
+  manuscript = @author.get(@path)
+  start =
+    manuscript.text_at("text").find_bytes(quote) else panic("the text doesn't have that quote")
+  json.object()
+    .put("revision", manuscript.int_at("revision"))
+    .put("start", start)
+    .put("quote", quote)
 }
 
 pub fn Book.ask(self, quote: Str) -> Reply {
@@ -57,6 +62,10 @@ pub fn Book.ask(self, quote: Str) -> Reply {
 pub fn Book.suggest(self, quote: Str, wording: Str) -> Reply {
   fields = @passage(quote).put("question", "Better?").put("wording", wording)
   @editor.post("{@path}/queries", fields.finish())
+}
+
+pub fn Book.accept(self, number: Int) -> Reply {
+  @author.post("{@path}/queries/{number}/accept", "")
 }
 
 pub fn Book.reject(self, number: Int) -> Reply {

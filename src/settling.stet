@@ -7,11 +7,26 @@ import server/verbs { Verbs }
 import ./access
 import ./queries
 import ./refusals
+import ./spans { Prose }
 import ./state { database, Remark }
 
 pub fn add_routes(edit router: http.Router<Text>) {
+  router.write("POST /manuscripts/:id/queries/:number/accept", accept)
   router.write("POST /manuscripts/:id/queries/:number/reject", reject)
   router.write("POST /manuscripts/:id/queries/:number/answer", answer)
+}
+
+fn accept(caller: SignedIn<Text>, request: Request, id: Str, number: Int) -> Response {
+  database.write(request, caller, (state, tx) => {
+    viewer = access.writer_for(state, tx, id)
+    var markup = access.markup(state, viewer, :settle_query)
+    var text: Prose = access.text(state, viewer)
+    wording = access.query(state, viewer, number).wording else fail refusals.explain(:no_wording)
+    markup.accept(edit text, number - 1, wording) catch e { fail refusals.explain(e) }
+    state.texts.put(id, Private(id, text))
+    state.markups.put(id, Private(id, markup))
+    http.json_of(200, queries.describe(state, viewer, markup, number))
+  })
 }
 
 fn reject(caller: SignedIn<Text>, request: Request, id: Str, number: Int) -> Response {

@@ -23,9 +23,11 @@ test "a question without wording needs an answer" {
   with_server(() => {
     book = new_book("one")
     _ = book.ask("one")
+    expect refusal(book.accept(1)) == "409 no_wording"
     expect refusal(book.reject(1)) == "409 no_wording"
     expect book.answer(1, " ").status() == 400
     expect book.query(1).text_at("status") == "open"
+    expect book.accept(2).status() == 404
     expect book.reject(2).status() == 404 and book.answer(0, "Yes.").status() == 404
   })
 }
@@ -36,6 +38,7 @@ test "only the book's own author settles a query" {
     _ = book.suggest("one", "1")
     for (client, status) in [(book.editor, 403), (book.typesetter, 403), (other.author, 404)] {
       posing = scenes.Book { ..book, author: client }
+      expect posing.accept(1).status() == status
       expect posing.reject(1).status() == status and posing.answer(1, "No.").status() == status
     }
 
@@ -54,5 +57,57 @@ test "of several settlements that arrive together, one counts" {
     [winner] = replies.filter(reply => reply.status() == 200) else panic("not exactly one won")
     expect replies.all(reply => reply.status() == 200 or refusal(reply) == "409 already_settled")
     expect book.query(1).body == winner.body
+  })
+}
+
+// Returns the words that a query now points at.
+fn words_of(book: scenes.Book, number: Int) -> Text {
+  query = book.query(number)
+  book.text()[query.int_at("start")..query.int_at("end")]
+}
+
+test "a query keeps its words as earlier passages grow and shrink" {
+  with_server(() => {
+    book = new_book("It was a very dark night at the café.")
+    _ = (book.ask("café"), book.suggest("It was", "“Ça,” he said, “was"), book.suggest("very ", ""))
+    expect book.accept(2).text_at("status") == "accepted"
+    expect words_of(book, 1) == "café" and words_of(book, 3) == "very "
+    expect book.accept(3).int_at("revision") == 2
+    expect words_of(book, 1) == "café" and words_of(book, 2) == "“Ça,” he said, “was"
+
+    _ = book.answer(1, "Yes.")
+    expect book.collect().text_at("text") == "“Ça,” he said, “was a dark night at the café."
+  })
+}
+
+test "of two overlapping edits that arrive together, one is refused and stays open" {
+  with_server(() => {
+    book = new_book("one two three")
+    _ = (book.suggest("one two", "12"), book.suggest("two three", "23"))
+    replies = simulate(only: [], () => tasks.map_index(2, i => book.accept(i + 1)))
+
+    (loser, text) = if replies[0].status() == 200 { (2, "12 three") } else { (1, "one 23") }
+    expect refusal(replies[loser - 1]) == "409 overlaps_edit"
+    expect book.text() == text and book.query(loser).text_at("status") == "open"
+    expect refusal(book.collect()) == "409 unresolved_queries"
+    expect book.reject(loser).status() == 200 and book.collect().text_at("text") == text
+  })
+}
+
+test "separate edits that arrive together all land on their own words" {
+  with_server(() => {
+    book = new_book("one two three")
+    _ = (book.suggest("one", "1"), book.suggest("two", "twenty-two"), book.suggest(" three", ""))
+    statuses = simulate(only: [], () => tasks.map_index(3, i => book.accept(i + 1).status()))
+    expect statuses == [200, 200, 200] and book.text() == "1 twenty-two"
+  })
+}
+
+test "a typesetter who asks as the last edit is accepted never gets the text without it" {
+  with_server(() => {
+    book = new_book("one two")
+    _ = book.suggest("one", "1")
+    (_, reply) = simulate(only: [], () => tasks.all(() => book.accept(1), () => book.collect()))
+    expect reply.status() == 409 or reply.text_at("text") == "1 two"
   })
 }

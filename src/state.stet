@@ -57,7 +57,6 @@ pub State is saved_state.Stored {
     State { titles, texts, markups, queries, answers, seats } = after
 
     tx.guard_rule("a title never changes", titles.all_old_rows(before.titles, _ => false))
-    tx.guard_rule("a text never changes", texts.all_old_rows(before.texts, _ => false))
 
     author_is_uploader = seats.all_changes(before.seats, ((id, member), was, now) => {
       is_upload = not before.titles.has(id) and member == tx.user_id
@@ -94,6 +93,14 @@ pub State is saved_state.Stored {
     })
 
     tx.guard_rule("only the author settles a query", author_settles)
+
+    text_follows_edits = texts.all_changes(before.texts, (id, was, now) => {
+      was is none
+        or (now is not none
+          and compare_markups(id, before.markups.get(id), markups.get(id), accepts_an_edit))
+    })
+
+    tx.guard_rule("a text changes only when an edit is accepted", text_follows_edits)
   }
 }
 
@@ -118,4 +125,10 @@ fn keeps_settlements(before: Markup, after: Markup) -> Bool {
 
 fn settles_nothing(before: Markup, after: Markup) -> Bool {
   every index, mark in after.marks { mark.status == (before.marks.get(index)?.status else :open) }
+}
+
+fn accepts_an_edit(before: Markup, after: Markup) -> Bool {
+  any index, mark in before.marks {
+    mark.status is :open and after.marks.get(index)?.status == :accepted
+  }
 }

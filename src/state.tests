@@ -26,11 +26,6 @@ test "a title never changes" {
   expect not is_allowed("ann", state => state.titles.put("m", Private<Title>("m", "Words")))
 }
 
-test "a text never changes" {
-  expect is_allowed("ann", state => state.texts.put("n", Private<Prose>("n", "three")))
-  expect not is_allowed("ann", state => state.texts.put("m", Private<Prose>("m", "three")))
-}
-
 test "a manuscript's author is whoever uploaded it, for good" {
   expect is_allowed("bo", state => seat(edit state, "n", "bo", :author))
   expect not is_allowed("bo", state => seat(edit state, "n", "cy", :author))
@@ -96,4 +91,20 @@ test "only the author settles a query" {
   expect is_allowed("ed", state => put_markup(edit state, [:open, :rejected, :open]))
   expect not is_allowed("ed", state => put_markup(edit state, [:answered, :rejected]))
   expect not is_allowed("ed", state => put_markup(edit state, [:open, :rejected, :rejected]))
+}
+
+fn put_text(edit state: State, text: Prose) { state.texts.put("m", Private("m", text)) }
+
+fn accept_first_query(edit state: State) {
+  var made = markup_with([:open, :rejected]), text: Prose = "one two"
+  made.accept(edit text, 0, "1") catch _ { panic("nothing is in its way") }
+  state.markups.put("m", Private("m", made))
+  put_text(edit state, text)
+}
+
+test "a text changes only when an edit is accepted" {
+  expect is_allowed("ann", accept_first_query)
+  expect not is_allowed("ed", accept_first_query)
+  expect not is_allowed("ann", state => put_text(edit state, "1 two"))
+  expect not is_allowed("ann", state => state.texts.remove("m"))
 }

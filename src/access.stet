@@ -25,13 +25,13 @@ fn admit(state: State, member: Str, manuscript: Str) -> Viewer {
   Viewer { reader: private_rows.read_as(manuscript), role }
 }
 
-pub type Action = choose_team | raise_query | read_queries | settle_query
+pub type Action = choose_team | raise_query | read_markup | settle_query | mark_stet
 
 table may(role: Role, action: Action) -> Bool {
-  :author            | :choose_team or :settle_query => true
-  :editor            | :raise_query                  => true
-  :author or :editor | :read_queries                 => true
-  _                  | _                             => false
+  :author            | :choose_team or :settle_query or :mark_stet => true
+  :editor            | :raise_query => true
+  :author or :editor | :read_markup => true
+  _                  | _            => false
 }
 
 pub fn Viewer.permit(self, action: Action) {
@@ -70,12 +70,12 @@ pub fn markup(state: State, viewer: Viewer, action: Action) -> Markup {
 }
 
 pub fn query(state: State, viewer: Viewer, number: Int) -> Query {
-  viewer.permit(:read_queries)
+  viewer.permit(:read_markup)
   viewer.open(some(error.found(state.queries.get((viewer.manuscript(), number)))))
 }
 
 pub fn answer(state: State, viewer: Viewer, number: Int) -> Remark? {
-  viewer.permit(:read_queries)
+  viewer.permit(:read_markup)
   viewer.open(some(try state.answers.get((viewer.manuscript(), number))))
 }
 

@@ -16,6 +16,7 @@ import ./manuscripts
 import ./queries
 import ./settling
 import ./state { database }
+import ./stets
 import ./teams
 
 // A manuscript's rows can only be read for someone on its team, or to check a change.
@@ -31,6 +32,7 @@ fn add_routes(edit router: http.Router<Text>) {
   teams.add_routes(edit router)
   queries.add_routes(edit router)
   settling.add_routes(edit router)
+  stets.add_routes(edit router)
   router.health("/healthz", () => true)
 }
 

@@ -16,11 +16,14 @@ fn set_up_customer(name: Str) -> Customer {
   _ = book.ask("two")
   _ = (book.suggest("three", "3"), book.reject(3), book.ask("four"), book.answer(4, "Yes, {name}."))
   _ = (book.suggest(" by", ", says"), book.suggest("by", "from"), book.accept(5))
+  _ = book.stet("two")
   Customer {
     people: [book.author, book.editor, book.typesetter],
     refused: [
       (book.editor, "PUT DELETE /manuscripts/:id/*"),
       (book.editor, "POST /manuscripts/:id/queries/:number/*"),
+      (book.editor, "POST /manuscripts/:id/stets"),
+      (book.typesetter, "GET /manuscripts/:id/stets"),
       (book.typesetter, "PUT POST DELETE /manuscripts/:id/*"),
       (book.typesetter, "GET /manuscripts/:id/queries/*"),
     ],

@@ -10,7 +10,7 @@ import ./spans { max_text_size, Prose }
 import ./state { database, max_manuscripts_per_author, Role, Seat, State, Title }
 
 // For a body that may hold a whole manuscript. JSON's escapes take up to six bytes for one.
-const whole_book = http.Options { max_body: 6 * max_text_size + 65_536, cpu: 2s }
+pub const whole_book = http.Options { max_body: 6 * max_text_size + 65_536, cpu: 2s }
 
 pub fn add_routes(edit router: http.Router<Text>) {
   router.read("GET /manuscripts", list)

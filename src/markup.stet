@@ -1,9 +1,10 @@
-// Where a manuscript's queries stand in its text, and which are still open. This is kept apart from
-// the text and from the queries' words, so that it's cheap to save after every change.
+// Where a manuscript's queries and stets stand in its text, and which queries are open. This is
+// kept apart from the text and the queries' words, so that it's cheap to save after every change.
 import server/store
 import ./spans { max_text_size, Prose, Span }
 
 pub const max_queries = 10_000
+pub const max_stets = 10_000
 
 pub type Status = open | accepted | rejected | answered
 
@@ -14,7 +15,12 @@ pub type Status = open | accepted | rejected | answered
 pub data Mark { span: Span, status: Status = :open, is_overtaken: Bool = false }
 
 // A query's number is one more than the index of its mark. `revision` counts the accepted edits.
-pub type Markup { pub readonly marks: List<Mark> = [], pub readonly revision: Int = 0 }
+pub type Markup {
+  pub readonly marks: List<Mark> = [],
+  pub readonly stets: List<Span> = [],
+  pub readonly revision: Int = 0,
+}
+
 pub Markup is store.Row
 pub Markup is Equal
 
@@ -22,9 +28,11 @@ pub type Refusal =
   | stale_revision
   | wrong_quote
   | too_many_queries
+  | too_many_stets
   | already_settled
   | no_wording
   | overlaps_edit
+  | overlaps_stet
   | too_long
 
 pub fn Markup.new() -> Markup { Markup {} }
@@ -45,6 +53,12 @@ pub fn Markup.raise(edit self, span: Span) -> Int {
   @marks.size - 1
 }
 
+pub fn Markup.mark_stet(edit self, span: Span) {
+  if @stets.has(span) { return }
+  if @stets.size >= max_stets { fail Refusal.too_many_stets }
+  @stets.push(span)
+}
+
 // Settles a query without changing the text.
 pub fn Markup.close(edit self, index: Int, status: Status) {
   require 0 <= index < @marks.size, status is :rejected | :answered
@@ -53,13 +67,14 @@ pub fn Markup.close(edit self, index: Int, status: Status) {
   @marks[index].status = status
 }
 
-// Puts `wording` in place of a query's words, and moves every mark to suit.
+// Puts `wording` in place of a query's words, and moves every mark and stet to suit.
 pub fn Markup.accept(edit self, edit text: Prose, index: Int, wording: Prose) {
   require 0 <= index < @marks.size
 
   target = copy @marks[index]
   replaced = target.span
   if target.status is not :open { fail Refusal.already_settled }
+  if @stets.any(stet => stet.overlaps(replaced)) { fail Refusal.overlaps_stet }
   if @overlaps_edit(target) { fail Refusal.overlaps_edit }
   if text.size - (replaced.end - replaced.start) + wording.size > max_text_size {
     fail Refusal.too_long
@@ -67,6 +82,7 @@ pub fn Markup.accept(edit self, edit text: Prose, index: Int, wording: Prose) {
 
   text.replace_range(replaced.start, replaced.end, wording)
   @marks = @marks.map(mark => mark.after_edit(replaced, wording.size))
+  @stets = @stets.map(stet => stet.after_edit(replaced, wording.size))
   span = Span { start: replaced.start, end: replaced.start + wording.size }
   @marks[index] = Mark { span, status: :accepted }
   @revision += 1

@@ -71,3 +71,19 @@ test "an edit can fill the text to its limit, but no further" {
   desk.accept(index, "bb")
   expect desk.text.size == 4_000_000
 }
+
+test "text can be inserted at either edge of a stet, but not inside it" {
+  var desk = Desk { text: "one two" }
+  desk.markup.mark_stet(span(4, 7))
+  expect desk.accept(desk.raise(5, 5), "x") fails :overlaps_stet
+  desk.accept(desk.raise(7, 7), ")")
+  desk.accept(desk.raise(4, 4), "(")
+  expect desk.text == "one (two)" and desk.markup.stets == [span(5, 8)]
+}
+
+test "a manuscript has at most 10,000 stets" {
+  var markup = Markup()
+  for start in 0..10_000 { markup.mark_stet(span(start, start + 1)) }
+  markup.mark_stet(span(0, 1))
+  expect markup.mark_stet(span(0, 2)) fails :too_many_stets
+}

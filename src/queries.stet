@@ -90,7 +90,7 @@ QueriesReply is Json { writes_null = true }
 fn list(caller: SignedIn<Text>, request: Request, id: Str, wanted: Wanted) -> QueriesReply {
   database.read(request, state => {
     viewer = access.viewer_for(state, caller, id)
-    markup = access.markup(state, viewer, :read_queries)
+    markup = access.markup(state, viewer, :read_markup)
     page = state.queries.all().under(id).page(wanted.from, wanted.limit, ((_, number), _) => {
       if wanted.status is some(status) and markup.marks[number - 1].status != status { return none }
       describe(state, viewer, markup, number)
@@ -103,7 +103,7 @@ fn list(caller: SignedIn<Text>, request: Request, id: Str, wanted: Wanted) -> Qu
 fn show(caller: SignedIn<Text>, request: Request, id: Str, number: Int) -> QueryReply {
   database.read(request, state => {
     viewer = access.viewer_for(state, caller, id)
-    markup = access.markup(state, viewer, :read_queries)
+    markup = access.markup(state, viewer, :read_markup)
     describe(state, viewer, markup, number)
   })
 }

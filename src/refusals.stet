@@ -7,9 +7,11 @@ pub fn explain(refusal: Refusal) -> error.Error {
     :stale_revision => error.conflict("The text has changed. Get it again.", code: "stale_revision")
     :wrong_quote => error.conflict("The text doesn't have that quote there.", code: "wrong_quote")
     :too_many_queries => error.conflict("There are too many queries.", code: "too_many_queries")
+    :too_many_stets => error.conflict("There are too many stets.", code: "too_many_stets")
     :already_settled => error.conflict("The query is already settled.", code: "already_settled")
     :no_wording => error.conflict("The query suggests no wording. Answer it.", code: "no_wording")
     :overlaps_edit => error.conflict("The edit overlaps an accepted edit.", code: "overlaps_edit")
+    :overlaps_stet => error.conflict("The edit overlaps a stet span.", code: "overlaps_stet")
     :too_long => error.conflict("The edit would make the text too long.", code: "too_long")
   }
 }

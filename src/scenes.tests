@@ -77,3 +77,7 @@ pub fn Book.answer(self, number: Int, answer: Str) -> Reply {
 }
 
 pub fn Book.collect(self) -> Reply { @typesetter.get(@path) }
+
+pub fn Book.stet(self, quote: Str) -> Reply {
+  @author.post("{@path}/stets", @passage(quote).finish())
+}

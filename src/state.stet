@@ -86,13 +86,13 @@ pub State is saved_state.Stored {
       compare_markups(id, was, now, keeps_settlements)
     })
 
-    tx.guard_rule("a query is never dropped, and is settled once", settled_once)
+    tx.guard_rule("no query or stet is dropped, and a query is settled once", settled_once)
 
     author_settles = markups.all_changes(before.markups, (id, was, now) => {
       before.role(id, tx.user_id) == :author or compare_markups(id, was, now, settles_nothing)
     })
 
-    tx.guard_rule("only the author settles a query", author_settles)
+    tx.guard_rule("only the author settles a query or marks a stet", author_settles)
 
     text_follows_edits = texts.all_changes(before.texts, (id, was, now) => {
       was is none
@@ -118,13 +118,17 @@ fn compare_markups(
 }
 
 fn keeps_settlements(before: Markup, after: Markup) -> Bool {
-  before.marks.size <= after.marks.size and every index, mark in before.marks {
-    mark.status is :open or after.marks[index].status == mark.status
-  }
+  before.stets.size <= after.stets.size
+    and before.marks.size <= after.marks.size
+    and every index, mark in before.marks {
+      mark.status is :open or after.marks[index].status == mark.status
+    }
 }
 
 fn settles_nothing(before: Markup, after: Markup) -> Bool {
-  every index, mark in after.marks { mark.status == (before.marks.get(index)?.status else :open) }
+  after.stets == before.stets and every index, mark in after.marks {
+    mark.status == (before.marks.get(index)?.status else :open)
+  }
 }
 
 fn accepts_an_edit(before: Markup, after: Markup) -> Bool {

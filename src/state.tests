@@ -63,9 +63,14 @@ test "only the author answers a query, and the answer never changes" {
   expect not is_allowed("ann", state => put_answer(edit state, 1, "No."))
 }
 
-// Returns a markup with one query on "one" for each status.
-fn markup_with(statuses: [markup.Status]) -> Markup {
+// Returns a markup with one query on "one" for each status, and a stet on one letter at each
+// offset.
+fn markup_with(statuses: [markup.Status], stets: [spans.Offset] = [6]) -> Markup {
   var made = Markup()
+  for start in stets {
+    made.mark_stet(spans.Span { start, end: start + 1 }) catch _ { panic("there's room") }
+  }
+
   for status in statuses {
     index = made.raise(spans.Span { start: 0, end: 3 }) catch _ { panic("there's room") }
     if status is not :open {
@@ -80,14 +85,21 @@ fn put_markup(edit state: State, statuses: [markup.Status]) {
   state.markups.put("m", Private("m", markup_with(statuses)))
 }
 
-test "a query is never dropped, and is settled once" {
+fn put_stets(edit state: State, stets: [spans.Offset]) {
+  state.markups.put("m", Private("m", markup_with([:open, :rejected], stets)))
+}
+
+test "no query or stet is dropped, and a query is settled once" {
+  expect not is_allowed("ann", state => put_stets(edit state, []))
   expect is_allowed("ann", state => put_markup(edit state, [:answered, :rejected]))
   expect not is_allowed("ann", state => put_markup(edit state, [:open, each(:open, :answered)]))
   expect not is_allowed("ann", state => put_markup(edit state, [:open]))
   expect not is_allowed("ann", state => state.markups.remove("m"))
 }
 
-test "only the author settles a query" {
+test "only the author settles a query or marks a stet" {
+  expect is_allowed("ann", state => put_stets(edit state, [6, 5]))
+  expect not is_allowed("ed", state => put_stets(edit state, [6, 5]))
   expect is_allowed("ed", state => put_markup(edit state, [:open, :rejected, :open]))
   expect not is_allowed("ed", state => put_markup(edit state, [:answered, :rejected]))
   expect not is_allowed("ed", state => put_markup(edit state, [:open, :rejected, :rejected]))

@@ -77,3 +77,12 @@ test "a query on an earlier revision is refused, though its quote happens to mat
     expect refusal(book.editor.post("{book.path}/queries", stale)) == "409 stale_revision"
   })
 }
+
+test "a query that's sent twice under one idempotency key is raised once" {
+  with_server(() => {
+    book = new_book("one")
+    retrying = scenes.Book { ..book, editor: book.editor.with_header("idempotency-key", "k") }
+    for _ in 0..2 { expect retrying.ask("one").int_at("number") == 1 }
+    expect book.query(2).status() == 404
+  })
+}

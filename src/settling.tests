@@ -111,3 +111,28 @@ test "a typesetter who asks as the last edit is accepted never gets the text wit
     expect reply.status() == 409 or reply.text_at("text") == "1 two"
   })
 }
+
+// This runs many times, each with a different crash, power loss or disk fault inside `simulate`.
+test "whatever fails, an acknowledged edit is kept, and none is half done or done twice" {
+  with_server(() => {
+    book = new_book("one two three")
+    _ = (book.suggest("", "zero "), book.suggest("two", "2"), book.ask("three"))
+    replies = simulate(() => tasks.map_index(2, i => book.accept(i + 1)))
+
+    is_accepted = [1, 2].map(number => book.query(number).text_at("status") == "accepted")
+    for i, reply in replies {
+      if reply.end is :status(200) { expect is_accepted[i] }
+    }
+
+    (zero, two) =
+      (if is_accepted[0] { "zero " } else { "" }, if is_accepted[1] { "2" } else { "two" })
+    expect book.text() == "{zero}one {two} three" and words_of(book, 3) == "three"
+
+    // A client that got no reply tries again.
+    for i in 0..2 {
+      expect book.accept(i + 1).status() == if is_accepted[i] { 409 } else { 200 }
+    }
+
+    expect book.text() == "zero one 2 three" and words_of(book, 3) == "three"
+  })
+}

@@ -1,7 +1,7 @@
 // Where a manuscript's queries and stets stand in its text, and which queries are open. This is
 // kept apart from the text and the queries' words, so that it's cheap to save after every change.
 import server/store
-import ./spans { max_text_size, Prose, Span }
+import ./spans { max_text_size, Prose, reads, same_words, share_text, Span }
 
 pub const max_queries = 10_000
 pub const max_stets = 10_000
@@ -70,6 +70,56 @@ pub fn Markup.close(edit self, index: Int, status: Status) {
 // Puts `wording` in place of a query's words, and moves every mark and stet to suit.
 pub fn Markup.accept(edit self, edit text: Prose, index: Int, wording: Prose) {
   require 0 <= index < @marks.size
+
+  spec edited = (old @marks)[index].span
+  spec was = old text
+
+  // The wording takes the place of the query's words, and the rest of the text is as it was.
+  claim if succeeds {
+    text.bytes == was.bytes[..edited.start] + wording.bytes + was.bytes[edited.end..]
+  }
+
+  // The query is accepted and points at its wording. No other query's status changes.
+  claim @marks.size == old @marks.size and @stets.size == old @stets.size
+  claim if succeeds {
+    @marks[index].status is :accepted and reads(text.bytes, @marks[index].span, wording.bytes)
+  }
+
+  claim every i, mark in old @marks { i == index or @marks[i].status == mark.status }
+
+  // Every query that the edit doesn't overlap points at the same words.
+  claim every i, mark in old @marks {
+    if i != index and not share_text(mark.span, edited) {
+      same_words(was.bytes, mark.span, text.bytes, @marks[i].span)
+    }
+  }
+
+  // Whatever the edit is, stet words and accepted wording stay as written.
+  claim every i, stet in old @stets { same_words(was.bytes, stet, text.bytes, @stets[i]) }
+  claim every i, mark in old @marks {
+    if mark.status is :accepted { same_words(was.bytes, mark.span, text.bytes, @marks[i].span) }
+  }
+
+  // An edit is refused for just these reasons, and then nothing changes.
+  claim fails
+    == ((old @marks)[index].status is not :open
+      or (old @marks)[index].is_overtaken
+      or (any stet in old @stets { share_text(stet, edited) })
+      or (any mark in old @marks { mark.status is :accepted and share_text(mark.span, edited) })
+      or was.size - (edited.end - edited.start) + wording.size > 4_000_000)
+  claim if fails { identical(self, old self) and text == was }
+
+  // An edit overtakes the queries that it overlaps and its open rivals, and no others.
+  claim if succeeds {
+    every i, mark in old @marks {
+      if i != index {
+        @marks[i].is_overtaken
+          == (mark.is_overtaken
+            or share_text(mark.span, edited)
+            or (mark.status is :open and mark.span == edited))
+      }
+    }
+  }
 
   target = copy @marks[index]
   replaced = target.span

@@ -12,9 +12,7 @@ pub data Span { start: Offset, end: Offset } where start <= end
 // Returns the span of `quote` if that's what the text has at `start`. Clients send the words and
 // not just their offsets, so that a miscount is refused and doesn't mark the wrong ones.
 pub fn locate(text: Prose, start: Offset, quote: Str) -> Span? {
-  claim if result is some(span) {
-    span.start == start and span.end <= text.size and text.bytes[start..span.end] == quote.bytes
-  }
+  claim if result is some(span) { span.start == start and reads(text.bytes, span, quote.bytes) }
 
   end = start + quote.size
   if (try text.slice(start, end)) == quote { Span { start, end } } else { none }
@@ -32,3 +30,18 @@ pub fn Span.after_edit(self, replaced: Span, size: Offset) -> Span {
   if @start >= replaced.end { return Span { start: @start + growth, end: @end + growth } }
   Span { start: min(@start, replaced.start), end: max(@end, replaced.end) + growth }
 }
+
+// The terms that claims use. They don't call the code above, so that a slip there can't hide.
+
+// Whether `span` is inside `text` and has just these words.
+pub spec fn reads(text: [u8], span: Span, words: [u8]) -> Bool {
+  span.end <= text.size and text[span.start..span.end] == words
+}
+
+// Whether `now` has the words in the new text that `was` had in the old one, if it was inside that.
+pub spec fn same_words(old_text: [u8], was: Span, new_text: [u8], now: Span) -> Bool {
+  if was.end <= old_text.size { reads(new_text, now, old_text[was.start..was.end]) }
+}
+
+// Whether neither span is wholly before the other.
+pub spec fn share_text(a: Span, b: Span) -> Bool { not (a.end <= b.start or b.end <= a.start) }

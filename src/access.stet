@@ -11,11 +11,21 @@ import ./state { Query, Remark, Role, State, Title }
 pub check Viewer { reader: Reader, pub readonly role: Role }
 
 pub fn viewer_for(state: State, caller: http.SignedIn<Text>, manuscript: Str) -> Viewer {
+  claim succeeds == (state.role(manuscript, caller.id) is not none)
+  claim if succeeds {
+    result.reader.owner == manuscript and state.role(manuscript, caller.id) == result.role
+  }
+
   admit(state, caller.id, manuscript)
 }
 
 // The member that a change is made for, which a handler can't set.
 pub fn writer_for(state: State, tx: Tx, manuscript: Str) -> Viewer {
+  claim succeeds == (state.role(manuscript, tx.user_id) is not none)
+  claim if succeeds {
+    result.reader.owner == manuscript and state.role(manuscript, tx.user_id) == result.role
+  }
+
   admit(state, tx.user_id, manuscript)
 }
 
@@ -56,11 +66,19 @@ pub fn progress(state: State, viewer: Viewer) -> Progress {
 
 // This is the only way to a manuscript's text, so no route can give it to a typesetter early.
 pub fn text(state: State, viewer: Viewer) -> Prose {
+  claim fails == (viewer.role is :typesetter and has_open_query(state, viewer))
+
   if viewer.role is :typesetter and progress(state, viewer).open_queries > 0 {
     fail error.conflict("The manuscript has unresolved queries.", code: "unresolved_queries")
   }
 
   viewer.open(state.texts.get(viewer.manuscript()))
+}
+
+spec fn has_open_query(state: State, viewer: Viewer) -> Bool {
+  state.markups.row(viewer.reader.owner) is some(row)
+    and row.read(viewer.reader) is some(saved)
+    and any mark in saved.marks { mark.status is :open }
 }
 
 // Returns the markup, if the viewer may do `action` with it.
@@ -70,6 +88,9 @@ pub fn markup(state: State, viewer: Viewer, action: Action) -> Markup {
 }
 
 pub fn query(state: State, viewer: Viewer, number: Int) -> Query {
+  // A query quotes the text, so a typesetter mustn't see one.
+  claim if succeeds { viewer.role is not :typesetter }
+
   viewer.permit(:read_markup)
   viewer.open(some(error.found(state.queries.get((viewer.manuscript(), number)))))
 }

@@ -56,43 +56,57 @@ pub State is saved_state.Stored {
     // A new table won't compile until it's listed here.
     State { titles, texts, markups, queries, answers, seats } = after
 
-    tx.guard_rule("a title never changes", titles.all_old_rows(before.titles, _ => false))
+    titles_are_fixed = titles.all_old_rows(before.titles, _ => false)
+    kept_titles_are_fixed = tx.keeps_rule("a title never changes", titles_are_fixed)
+    proved require kept_titles_are_fixed
 
     author_is_uploader = seats.all_changes(before.seats, ((id, member), was, now) => {
       is_upload = not before.titles.has(id) and member == tx.user_id
       was?.role != :author and (now?.role != :author or is_upload)
     })
 
-    tx.guard_rule("a manuscript's author is whoever uploaded it, for good", author_is_uploader)
+    kept_author_is_uploader =
+      tx.keeps_rule("a manuscript's author is whoever uploaded it, for good", author_is_uploader)
+    proved require kept_author_is_uploader
 
     author_chooses_team =
       seats.all_changes(before.seats, ((id, _), _, _) => { after.role(id, tx.user_id) == :author })
 
-    tx.guard_rule("only its author chooses a manuscript's team", author_chooses_team)
+    kept_author_chooses_team =
+      tx.keeps_rule("only its author chooses a manuscript's team", author_chooses_team)
+    proved require kept_author_chooses_team
 
     editors_raise = queries.all_changes(before.queries, ((id, _), was, _) => {
       was is none and before.role(id, tx.user_id) == :editor
     })
 
-    tx.guard_rule("only an editor raises a query, and its words never change", editors_raise)
+    kept_editors_raise =
+      tx.keeps_rule("only an editor raises a query, and its words never change", editors_raise)
+    proved require kept_editors_raise
 
     author_answers = answers.all_changes(before.answers, ((id, _), was, _) => {
       was is none and before.role(id, tx.user_id) == :author
     })
 
-    tx.guard_rule("only the author answers a query, and the answer never changes", author_answers)
+    kept_author_answers =
+      tx.keeps_rule("only the author answers a query, and the answer never changes", author_answers)
+    proved require kept_author_answers
 
     settled_once = markups.all_changes(before.markups, (id, was, now) => {
       compare_markups(id, was, now, keeps_settlements)
     })
 
-    tx.guard_rule("no query or stet is dropped, and a query is settled once", settled_once)
+    kept_settled_once =
+      tx.keeps_rule("no query or stet is dropped, and a query is settled once", settled_once)
+    proved require kept_settled_once
 
     author_settles = markups.all_changes(before.markups, (id, was, now) => {
       before.role(id, tx.user_id) == :author or compare_markups(id, was, now, settles_nothing)
     })
 
-    tx.guard_rule("only the author settles a query or marks a stet", author_settles)
+    kept_author_settles =
+      tx.keeps_rule("only the author settles a query or marks a stet", author_settles)
+    proved require kept_author_settles
 
     text_follows_edits = texts.all_changes(before.texts, (id, was, now) => {
       was is none
@@ -100,7 +114,9 @@ pub State is saved_state.Stored {
           and compare_markups(id, before.markups.get(id), markups.get(id), accepts_an_edit))
     })
 
-    tx.guard_rule("a text changes only when an edit is accepted", text_follows_edits)
+    kept_text_follows_edits =
+      tx.keeps_rule("a text changes only when an edit is accepted", text_follows_edits)
+    proved require kept_text_follows_edits
   }
 }
 

@@ -3,7 +3,7 @@ import server/private_rows { Private }
 import server/saved_state { Tx }
 import server/store
 import ./markup { Markup }
-import ./spans { Prose }
+import ./spans { Prose, reads, same_words }
 
 pub const max_manuscripts_per_author = 200
 
@@ -117,6 +117,12 @@ pub State is saved_state.Stored {
     kept_text_follows_edits =
       tx.keeps_rule("a text changes only when an edit is accepted", text_follows_edits)
     proved require kept_text_follows_edits
+
+    // These would compare too much text to run at every change, so they're only proved.
+    if not tx.skips_proof {
+      proved require every id: Text { keeps_protected_words(before, after, id) }
+      proved require if before.queries_have_their_words() { after.queries_have_their_words() }
+    }
   }
 }
 
@@ -152,3 +158,44 @@ fn accepts_an_edit(before: Markup, after: Markup) -> Bool {
     mark.status is :open and after.marks.get(index)?.status == :accepted
   }
 }
+
+spec fn State.book(self, id: Str) -> (Prose, Markup)? {
+  reader = private_rows.read_as(id)
+  (try @texts.row(id)?.read(reader), try @markups.row(id)?.read(reader))
+}
+
+// A manuscript's stet words and accepted wording are the same after a change as before it.
+spec fn keeps_protected_words(before: State, after: State, id: Str) -> Bool {
+  (old_text, was) = before.book(id) else return true
+  (new_text, now) = after.book(id) else return false
+  was.stets.size <= now.stets.size
+    and was.marks.size <= now.marks.size
+    and (every i, stet in was.stets {
+      same_words(old_text.bytes, stet, new_text.bytes, now.stets[i])
+    })
+    and every i, mark in was.marks {
+      if mark.status is :accepted {
+        same_words(old_text.bytes, mark.span, new_text.bytes, now.marks[i].span)
+      }
+    }
+}
+
+// An accepted query's span holds its wording. Any other's holds the words that its editor quoted,
+// unless an edit has overtaken it.
+spec fn State.query_has_its_words(self, id: Str, number: Int) -> Bool {
+  stored = @queries.row((id, number)) else return true
+  query = stored.read(private_rows.read_as(id)) else return false
+  (text, markup) = @book(id) else return false
+  mark = markup.marks.get(number - 1) else return false
+  if mark.status is :accepted {
+    query.wording is some(wording) and reads(text.bytes, mark.span, wording.bytes)
+  } else {
+    mark.is_overtaken or reads(text.bytes, mark.span, query.quote.bytes)
+  }
+}
+
+spec fn State.queries_have_their_words(self) -> Bool {
+  every id: Text, number: Int { @query_has_its_words(id, number) }
+}
+
+pub proof fn new_state_is_valid() { claim State {}.queries_have_their_words() }

@@ -4,7 +4,8 @@ import server/http
 import server/private_rows { Private, Reader }
 import server/saved_state { Tx }
 import ./markup { Markup }
-import ./spans { Prose }
+import ./pages
+import ./spans { Offset, Prose, Span }
 import ./state { Query, Remark, Role, State, Title }
 
 // A member of one manuscript's team. Its Reader is private, so handlers can't read rows themselves.
@@ -67,12 +68,29 @@ pub fn progress(state: State, viewer: Viewer) -> Progress {
 // This is the only way to a manuscript's text, so no route can give it to a typesetter early.
 pub fn text(state: State, viewer: Viewer) -> Prose {
   claim fails == (viewer.role is :typesetter and has_open_query(state, viewer))
+  claim if succeeds {
+    result.bytes == pages.stored_text(state.pages, viewer.reader.owner)
+  }
 
   if viewer.role is :typesetter and progress(state, viewer).open_queries > 0 {
     fail error.conflict("The manuscript has unresolved queries.", code: "unresolved_queries")
   }
 
-  viewer.open(state.texts.get(viewer.manuscript()))
+  pages.load(state.pages, viewer.reader)
+}
+
+pub fn save_new_text(edit state: State, viewer: Viewer, text: Prose) {
+  pages.save_new(edit state.pages, viewer.reader, text)
+}
+
+pub fn save_edited_text(
+  edit state: State,
+  viewer: Viewer,
+  text: Prose,
+  replaced: Span,
+  size: Offset,
+) {
+  pages.save_edited(edit state.pages, viewer.reader, text, replaced, size)
 }
 
 spec fn has_open_query(state: State, viewer: Viewer) -> Bool {

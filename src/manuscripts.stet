@@ -42,10 +42,11 @@ fn create(caller: SignedIn<Text>, request: Request, new: Upload) -> Response {
 
     id = tx.new_id()
     state.titles.insert(id, Private(id, new.title))
-    state.texts.insert(id, Private(id, new.text))
     state.markups.insert(id, Private(id, Markup()))
     state.seats.insert((id, tx.user_id), Seat { role: :author })
-    Created(summary(state, access.writer_for(state, tx, id))).respond()
+    viewer = access.writer_for(state, tx, id)
+    access.save_new_text(edit state, viewer, new.text)
+    Created(summary(state, viewer)).respond()
   })
 }
 

@@ -22,8 +22,9 @@ fn accept(caller: SignedIn<Text>, request: Request, id: Str, number: Int) -> Res
     var markup = access.markup(state, viewer, :settle_query)
     var text: Prose = access.text(state, viewer)
     wording = access.query(state, viewer, number).wording else fail refusals.explain(:no_wording)
+    replaced = copy markup.marks[number - 1].span
     markup.accept(edit text, number - 1, wording) catch e { fail refusals.explain(e) }
-    state.texts.put(id, Private(id, text))
+    access.save_edited_text(edit state, viewer, text, replaced, wording.size)
     state.markups.put(id, Private(id, markup))
     http.json_of(200, queries.describe(state, viewer, markup, number))
   })

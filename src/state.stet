@@ -3,7 +3,8 @@ import server/private_rows { Private }
 import server/saved_state { Tx }
 import server/store
 import ./markup { Markup }
-import ./spans { Prose, reads, same_words }
+import ./pages { Pages, stored_text }
+import ./spans { reads, same_words }
 
 pub const max_manuscripts_per_author = 200
 
@@ -32,7 +33,7 @@ pub SeatIndexes is store.Indexes<(Text, Text), Seat> {
 // can only be read through src/access.stet.
 pub type State {
   pub titles: store.Table<Text, Private<Title>> = store.Table(),
-  pub texts: store.Table<Text, Private<Prose>> = store.Table(),
+  pub pages: Pages = store.Table(),
   pub markups: store.Table<Text, Private<Markup>> = store.Table(),
   // By manuscript and number.
   pub queries: store.Table<(Text, Int), Private<Query>> = store.Table(),
@@ -54,7 +55,7 @@ pub State is saved_state.Stored {
 
   fn rules(before: State, after: State, edit tx: Tx) {
     // A new table won't compile until it's listed here.
-    State { titles, texts, markups, queries, answers, seats } = after
+    State { titles, pages, markups, queries, answers, seats } = after
 
     titles_are_fixed = titles.all_old_rows(before.titles, _ => false)
     kept_titles_are_fixed = tx.keeps_rule("a title never changes", titles_are_fixed)
@@ -108,10 +109,9 @@ pub State is saved_state.Stored {
       tx.keeps_rule("only the author settles a query or marks a stet", author_settles)
     proved require kept_author_settles
 
-    text_follows_edits = texts.all_changes(before.texts, (id, was, now) => {
-      was is none
-        or (now is not none
-          and compare_markups(id, before.markups.get(id), markups.get(id), accepts_an_edit))
+    text_follows_edits = pages.all_changes(before.pages, ((id, _), _, _) => {
+      not before.markups.has(id)
+        or compare_markups(id, before.markups.get(id), markups.get(id), accepts_an_edit)
     })
 
     kept_text_follows_edits =
@@ -159,24 +159,18 @@ fn accepts_an_edit(before: Markup, after: Markup) -> Bool {
   }
 }
 
-spec fn State.book(self, id: Str) -> (Prose, Markup)? {
-  reader = private_rows.read_as(id)
-  (try @texts.row(id)?.read(reader), try @markups.row(id)?.read(reader))
-}
+spec fn State.markup(self, id: Str) -> Markup? { @markups.row(id)?.read(private_rows.read_as(id)) }
 
 // A manuscript's stet words and accepted wording are the same after a change as before it.
 spec fn keeps_protected_words(before: State, after: State, id: Str) -> Bool {
-  (old_text, was) = before.book(id) else return true
-  (new_text, now) = after.book(id) else return false
+  was = before.markup(id) else return true
+  now = after.markup(id) else return false
+  (old_text, new_text) = (stored_text(before.pages, id), stored_text(after.pages, id))
   was.stets.size <= now.stets.size
     and was.marks.size <= now.marks.size
-    and (every i, stet in was.stets {
-      same_words(old_text.bytes, stet, new_text.bytes, now.stets[i])
-    })
+    and (every i, stet in was.stets { same_words(old_text, stet, new_text, now.stets[i]) })
     and every i, mark in was.marks {
-      if mark.status is :accepted {
-        same_words(old_text.bytes, mark.span, new_text.bytes, now.marks[i].span)
-      }
+      if mark.status is :accepted { same_words(old_text, mark.span, new_text, now.marks[i].span) }
     }
 }
 
@@ -185,12 +179,12 @@ spec fn keeps_protected_words(before: State, after: State, id: Str) -> Bool {
 spec fn State.query_has_its_words(self, id: Str, number: Int) -> Bool {
   stored = @queries.row((id, number)) else return true
   query = stored.read(private_rows.read_as(id)) else return false
-  (text, markup) = @book(id) else return false
-  mark = markup.marks.get(number - 1) else return false
+  mark = @markup(id)?.marks.get(number - 1) else return false
+  text = stored_text(@pages, id)
   if mark.status is :accepted {
-    query.wording is some(wording) and reads(text.bytes, mark.span, wording.bytes)
+    query.wording is some(wording) and reads(text, mark.span, wording.bytes)
   } else {
-    mark.is_overtaken or reads(text.bytes, mark.span, query.quote.bytes)
+    mark.is_overtaken or reads(text, mark.span, query.quote.bytes)
   }
 }
 

@@ -5,7 +5,7 @@
 // whose author is Ann and whose editor is Ed.
 fn is_allowed(user_id: Str, make_edit: fn(edit State)) -> Bool {
   var before = State {}
-  before.texts.put("m", Private<Prose>("m", "one two"))
+  put_text(edit before, "one two")
   before.titles.put("m", Private<Title>("m", "Numbers"))
   seat(edit before, "m", "ann", :author)
   seat(edit before, "m", "ed", :editor)
@@ -105,10 +105,10 @@ test "only the author settles a query or marks a stet" {
   expect not is_allowed("ed", state => put_markup(edit state, [:open, :rejected, :rejected]))
 }
 
-fn put_text(edit state: State, text: Prose) { state.texts.put("m", Private("m", text)) }
+fn put_text(edit state: State, text: Text) { state.pages.put(("m", 0), Private("m", text)) }
 
 fn accept_first_query(edit state: State) {
-  var made = markup_with([:open, :rejected]), text: Prose = "one two"
+  var made = markup_with([:open, :rejected]), text: spans.Prose = "one two"
   made.accept(edit text, 0, "1") catch _ { panic("nothing is in its way") }
   state.markups.put("m", Private("m", made))
   put_text(edit state, text)
@@ -118,5 +118,5 @@ test "a text changes only when an edit is accepted" {
   expect is_allowed("ann", accept_first_query)
   expect not is_allowed("ed", accept_first_query)
   expect not is_allowed("ann", state => put_text(edit state, "1 two"))
-  expect not is_allowed("ann", state => state.texts.remove("m"))
+  expect not is_allowed("ann", state => state.pages.remove(("m", 0)))
 }

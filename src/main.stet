@@ -13,6 +13,7 @@ import server/saved_state
 import ./access
 import ./accounts
 import ./manuscripts
+import ./pages
 import ./queries
 import ./settling
 import ./state { database }
@@ -25,6 +26,9 @@ claim never uses private_rows.read_as except [
   access.writer_for,
   state.State.rules,
 ]
+
+// A text is only read where typesetters are held back.
+claim never uses pages.load except [access.text]
 
 fn add_routes(edit router: http.Router<Text>) {
   accounts.add_routes(edit router)

@@ -48,12 +48,20 @@ pub fn Markup.locate(self, text: Prose, revision: Int, start: spans.Offset, quot
 
 // Adds an open query, and returns its index.
 pub fn Markup.raise(edit self, span: Span) -> Int {
+  claim if succeeds {
+    result == old @marks.size
+      and @marks == old @marks + [Mark { span, status: :open, is_overtaken: false }]
+  }
+
   if @marks.size >= max_queries { fail Refusal.too_many_queries }
   @marks.push(Mark { span })
   @marks.size - 1
 }
 
 pub fn Markup.mark_stet(edit self, span: Span) {
+  claim if succeeds { @stets.has(span) }
+  claim @marks == old @marks
+
   if @stets.has(span) { return }
   if @stets.size >= max_stets { fail Refusal.too_many_stets }
   @stets.push(span)
@@ -62,6 +70,10 @@ pub fn Markup.mark_stet(edit self, span: Span) {
 // Settles a query without changing the text.
 pub fn Markup.close(edit self, index: Int, status: Status) {
   require 0 <= index < @marks.size, status is :rejected | :answered
+  claim succeeds == ((old @marks)[index].status is :open)
+  claim every i, mark in old @marks {
+    @marks[i] == if succeeds and i == index { Mark { ..mark, status } } else { mark }
+  }
 
   if @marks[index].status is not :open { fail Refusal.already_settled }
   @marks[index].status = status

@@ -18,3 +18,15 @@
 6. Only the book's author settles a query or marks a stet, and a query is settled once. Only its
    editors raise queries, and nobody outside its team sees any of it.
 7. What the service said it saved is still there after a crash.
+
+## Other rules
+- Two open suggestions to insert at the same place conflict once one is accepted, even if it was a
+  deletion that brought them together. One that's raised afterward can be accepted.
+- An edit that reaches across the place of an accepted deletion overlaps that deletion.
+- An edit that overlaps both a stet and an accepted edit is refused as `overlaps_stet`.
+- A query may be raised on a stet span or on accepted wording. It can only be rejected or answered.
+- Marking a stet doesn't settle the queries on its words. Marking the same span again changes nothing.
+- A suggestion has to differ from the words that it quotes, and a stet can't be empty.
+- Someone has one role on a manuscript. The author can't be replaced, removed or given another.
+- A dismissed editor's queries stay, and still have to be settled.
+- Queries, answers, manuscripts and accounts can't be withdrawn or deleted.

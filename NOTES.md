@@ -29,4 +29,6 @@
 - A suggestion has to differ from the words that it quotes, and a stet can't be empty.
 - Someone has one role on a manuscript. The author can't be replaced, removed or given another.
 - A dismissed editor's queries stay, and still have to be settled.
+- Someone who is no longer an editor is refused even if they repeat an earlier request to raise a
+  query under its `idempotency-key`.
 - Queries, answers, manuscripts and accounts can't be withdrawn or deleted.

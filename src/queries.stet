@@ -58,6 +58,9 @@ data NewQuery is Json {
 } where wording != quote, "the wording must differ from the quote"
 
 fn raise(caller: SignedIn<Text>, request: Request, id: Str, new: NewQuery) -> Response {
+  // A repeated request gets its first reply without running the change, and that reply quotes the
+  // text. So the role is tested here too, in case the caller has since lost it.
+  access.viewer_for(database.state(), caller, id).permit(:raise_query)
   database.write(request, caller, (state, tx) => {
     viewer = access.writer_for(state, tx, id)
     var markup = access.markup(state, viewer, :raise_query)

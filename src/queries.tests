@@ -86,3 +86,20 @@ test "a query that's sent twice under one idempotency key is raised once" {
     expect book.query(2).status() == 404
   })
 }
+
+test "a repeat doesn't show a query's words to someone who is no longer an editor" {
+  with_server(() => {
+    book = new_book("one")
+    retrying = scenes.Book { ..book, editor: book.editor.with_header("idempotency-key", "k") }
+    expect retrying.ask("one").status() == 201
+
+    _ = scenes.set_role(book.author, book.path, "ed", "typesetter")
+    expect refusal(retrying.ask("one")) == "403 wrong_role"
+    _ = book.author.delete("{book.path}/team/ed")
+    expect retrying.ask("one").status() == 404
+
+    // The key is still remembered if they come back.
+    _ = scenes.set_role(book.author, book.path, "ed", "editor")
+    expect retrying.ask("one").int_at("number") == 1 and book.query(2).status() == 404
+  })
+}

@@ -1,4 +1,5 @@
 // Tests that find every route by themselves, including any that's added later.
+import json
 import server/access_test { Customer }
 import server/request_search
 import server/scenarios
@@ -63,5 +64,45 @@ test "nobody outside the team can tell that a manuscript exists" {
     // The test can't make up this request by itself.
     own_book = "/manuscripts/{bo.get("/manuscripts").text_at("manuscripts.0.id")}"
     _ = bo.delete("{own_book}/team/{ann.name}")
+  })
+}
+
+// Makes a book whose every word depends on `plot`, with each kind of query and one still open.
+fn edit_a_book(team: scenes.Book, plot: Str) -> scenarios.Reply {
+  uploaded = scenes.upload(team.author, "{plot} one two three")
+  book = scenes.Book { ..team, path: "/manuscripts/{uploaded.text_at("id")}" }
+  expect [
+    set_role(book.author, book.path, book.editor.name, "editor"),
+    book.suggest("one", "1 {plot}"),
+    book.accept(1),
+    book.ask("two"),
+    book.answer(2, "Yes, {plot}."),
+    book.stet(plot),
+    book.suggest(plot, "{plot}!"),
+    set_role(book.author, book.path, book.typesetter.name, "typesetter"),
+  ].all(reply => reply.status() < 300)
+  uploaded
+}
+
+// The two worlds have different texts, quotes, wordings and answers, of different lengths.
+test "while a query is open, nothing that a typesetter is sent depends on the book's words" {
+  set_time_limit(5m)
+  two_worlds.run(with_server, worlds => {
+    team = new_book("an earlier book")
+    uploaded = worlds.secretly_either(
+      owner: team.author,
+      outsiders: [team.typesetter],
+      () => edit_a_book(team, "butler"),
+      () => edit_a_book(team, "the gardener"),
+    )
+
+    // A guess at the text, which is right in only one world, mustn't be confirmed.
+    path = "/manuscripts/{uploaded.text_at("id")}"
+    guess = json.object().put("revision", 1).put("start", 0).put("quote", "butler")
+    _ = team.typesetter.post("{path}/stets", (copy guess).finish())
+    _ = team.typesetter.post("{path}/queries", guess.put("question", "Who?").finish())
+
+    // The test can't make up this request by itself.
+    _ = team.typesetter.post("{path}/queries/3/reject", "")
   })
 }

@@ -1,7 +1,7 @@
 // Where a manuscript's queries and stets stand in its text, and which queries are open. This is
 // kept apart from the text and the queries' words, so that it's cheap to save after every change.
 import server/store
-import ./spans { max_text_size, Prose, reads, same_words, share_text, Span }
+import ./spans { keeps_place, max_text_size, Prose, reads, same_words, share_text, Span }
 
 pub const max_queries = 10_000
 pub const max_stets = 10_000
@@ -104,6 +104,15 @@ pub fn Markup.accept(edit self, edit text: Prose, index: Int, wording: Prose) {
     if i != index and not share_text(mark.span, edited) {
       same_words(was.bytes, mark.span, text.bytes, @marks[i].span)
     }
+  }
+
+  // Every span keeps its own place, and doesn't slide to equal words elsewhere.
+  claim if succeeds {
+    @marks[index].span.start == edited.start
+      and (every i, stet in old @stets { keeps_place(stet, @stets[i], edited, wording.size) })
+      and every i, mark in old @marks {
+        i == index or keeps_place(mark.span, @marks[i].span, edited, wording.size)
+      }
   }
 
   // Whatever the edit is, stet words and accepted wording stay as written.

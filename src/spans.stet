@@ -25,6 +25,8 @@ pub fn Span.overlaps(self, other: Span) -> Bool { @start < other.end and other.s
 // Returns where this span is once the words in `replaced` have given way to `size` bytes of others.
 // Text that's inserted at its edge stays outside it. If the two overlap, it takes in the new words.
 pub fn Span.after_edit(self, replaced: Span, size: Offset) -> Span {
+  claim keeps_place(self, result, replaced, size)
+
   growth = size - (replaced.end - replaced.start)
   if @end <= replaced.start { return self }
   if @start >= replaced.end { return Span { start: @start + growth, end: @end + growth } }
@@ -45,3 +47,48 @@ pub spec fn same_words(old_text: [u8], was: Span, new_text: [u8], now: Span) -> 
 
 // Whether neither span is wholly before the other.
 pub spec fn share_text(a: Span, b: Span) -> Bool { not (a.end <= b.start or b.end <= a.start) }
+
+// Whether `now` is the very place that `was` had, once `edited` has given way to `size` bytes.
+// Equal words aren't enough for that, since a text has "the" in many places and "" in every one.
+pub spec fn keeps_place(was: Span, now: Span, edited: Span, size: Int) -> Bool {
+  wording_end = edited.start + size
+  if was.end <= edited.start {
+    now == was
+  } else if edited.end <= was.start {
+    now.start - wording_end == was.start - edited.end
+      and now.end - wording_end == was.end - edited.end
+  } else {
+    now.start == min(was.start, edited.start)
+      and now.end - wording_end == max(was.end - edited.end, 0)
+  }
+}
+
+// What `keeps_place` means to a reader. Each byte that the edit spares is still before the span,
+// inside it or after it, as it was. The new wording is inside only a span that it overlapped.
+pub proof fn no_byte_changes_sides(was: Span, now: Span, edited: Span, size: Offset, at: Offset) {
+  require keeps_place(was, now, edited, size)
+
+  claim if at < edited.start { side(now, at) == side(was, at) }
+  claim if at >= edited.end {
+    side(now, at - edited.end + edited.start + size) == side(was, at)
+  }
+
+  claim if at < size {
+    (side(now, edited.start + at) is :inside) == share_text(was, edited)
+  }
+}
+
+type Side = before | inside | after
+
+spec fn side(span: Span, at: Int) -> Side {
+  if at < span.start { :before } else if at < span.end { :inside } else { :after }
+}
+
+// A place to insert has no bytes to hold it, so this says that it can't hop over a neighbor.
+pub proof fn spans_keep_their_order(was: [Span; 2], now: [Span; 2], edited: Span, size: Offset) {
+  require every i in 0..2 {
+    keeps_place(was[i], now[i], edited, size) and not share_text(was[i], edited)
+  }
+
+  claim if was[0].end <= was[1].start { now[0].end <= now[1].start }
+}

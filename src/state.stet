@@ -118,6 +118,14 @@ pub State is saved_state.Stored {
       tx.keeps_rule("a text changes only when an edit is accepted", text_follows_edits)
     proved require kept_text_follows_edits
 
+    revision_counts_edits = markups.all_changes(before.markups, (id, was, now) => {
+      compare_markups(id, was, now, counts_edits)
+    })
+
+    kept_revision_counts_edits =
+      tx.keeps_rule("the revision goes up exactly when an edit is accepted", revision_counts_edits)
+    proved require kept_revision_counts_edits
+
     // These would compare too much text to run at every change, so they're only proved.
     if not tx.skips_proof {
       proved require every id: Text { keeps_protected_words(before, after, id) }
@@ -157,6 +165,10 @@ fn accepts_an_edit(before: Markup, after: Markup) -> Bool {
   any index, mark in before.marks {
     mark.status is :open and after.marks.get(index)?.status == :accepted
   }
+}
+
+fn counts_edits(before: Markup, after: Markup) -> Bool {
+  i128(after.revision) - i128(before.revision) == if accepts_an_edit(before, after) { 1 } else { 0 }
 }
 
 spec fn State.markup(self, id: Str) -> Markup? { @markups.row(id)?.read(private_rows.read_as(id)) }

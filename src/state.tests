@@ -120,3 +120,38 @@ test "a text changes only when an edit is accepted" {
   expect not is_allowed("ann", state => put_text(edit state, "1 two"))
   expect not is_allowed("ann", state => state.pages.remove(("m", 0)))
 }
+
+// Returns a markup of "one two" with a query on each span, once those at `accepted` have been
+// accepted in turn with the wording "1".
+fn edited(queried: [(spans.Offset, spans.Offset)], accepted: [Int]) -> Markup {
+  var made = Markup(), text: spans.Prose = "one two"
+  for (start, end) in queried {
+    _ = made.raise(spans.Span { start, end }) catch _ { panic("there's room") }
+  }
+
+  for index in accepted {
+    made.accept(edit text, index, "1") catch _ { panic("nothing is in its way") }
+  }
+
+  made
+}
+
+// Returns the first rule that the author would break by saving `now` in place of `was`.
+fn broken_by(was: Markup, now: Markup) -> Text? {
+  var before = State {}
+  seat(edit before, "m", "ann", :author)
+  before.markups.put("m", Private("m", was))
+  var after = copy before, tx = saved_state.fake_tx("ann", Moment.epoch())
+  after.markups.put("m", Private("m", now))
+  saved_state.run_rules(before, after, edit tx)
+  "{try tx.broken_rule}"
+}
+
+test "the revision goes up exactly when an edit is accepted" {
+  rule = "the revision goes up exactly when an edit is accepted"
+  (none_yet, first) = (edited([(0, 3), (4, 7)], []), edited([(0, 3), (4, 7)], [0]))
+  expect broken_by(none_yet, first) is none
+  expect broken_by(none_yet, edited([(0, 3), (4, 7)], [0, 1])) == rule
+  expect broken_by(edited([(0, 3)], []), edited([(0, 3), (4, 7)], [1])) == rule
+  expect not counts_edits(first, edited([(0, 3), (4, 7)], [1]))
+}

@@ -126,6 +126,22 @@ pub State is saved_state.Stored {
       tx.keeps_rule("the revision goes up exactly when an edit is accepted", revision_counts_edits)
     proved require kept_revision_counts_edits
 
+    spans_follow_edits = markups.all_changes(before.markups, (id, was, now) => {
+      compare_markups(id, was, now, accepts_an_edit) or compare_markups(id, was, now, moves_nothing)
+    })
+
+    kept_spans_follow_edits =
+      tx.keeps_rule("only an accepted edit moves a span or overtakes a query", spans_follow_edits)
+    proved require kept_spans_follow_edits
+
+    queries_start_open = markups.all_changes(before.markups, (id, was, now) => {
+      compare_markups(id, was, now, adds_only_open_marks)
+    })
+
+    kept_queries_start_open =
+      tx.keeps_rule("a new query is open, and isn't overtaken", queries_start_open)
+    proved require kept_queries_start_open
+
     // These would compare too much text to run at every change, so they're only proved.
     if not tx.skips_proof {
       proved require every id: Text { keeps_protected_words(before, after, id) }
@@ -169,6 +185,21 @@ fn accepts_an_edit(before: Markup, after: Markup) -> Bool {
 
 fn counts_edits(before: Markup, after: Markup) -> Bool {
   i128(after.revision) - i128(before.revision) == if accepts_an_edit(before, after) { 1 } else { 0 }
+}
+
+fn moves_nothing(before: Markup, after: Markup) -> Bool {
+  (every index, stet in before.stets { after.stets.get(index) == stet })
+    and every index, mark in before.marks {
+      after.marks.get(index) is some(now)
+        and now.span == mark.span
+        and now.is_overtaken == mark.is_overtaken
+    }
+}
+
+fn adds_only_open_marks(before: Markup, after: Markup) -> Bool {
+  every index, mark in after.marks {
+    index < before.marks.size or (mark.status is :open and not mark.is_overtaken)
+  }
 }
 
 spec fn State.markup(self, id: Str) -> Markup? { @markups.row(id)?.read(private_rows.read_as(id)) }

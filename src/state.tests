@@ -155,3 +155,29 @@ test "the revision goes up exactly when an edit is accepted" {
   expect broken_by(edited([(0, 3)], []), edited([(0, 3), (4, 7)], [1])) == rule
   expect not counts_edits(first, edited([(0, 3), (4, 7)], [1]))
 }
+
+// Returns a markup whose first query was accepted, and whose second is on that wording. If it was
+// raised before the edit, it's overtaken, and otherwise the two are the same.
+fn with_second_query(is_overtaken: Bool) -> Markup {
+  if is_overtaken { return edited([(0, 3), (0, 3)], [0]) }
+  var made = edited([(0, 3)], [0])
+  _ = made.raise(spans.Span { start: 0, end: 1 }) catch _ { panic("there's room") }
+  made
+}
+
+test "only an accepted edit moves a span or overtakes a query" {
+  rule = "only an accepted edit moves a span or overtakes a query"
+  expect broken_by(edited([(0, 3), (0, 3)], []), with_second_query(is_overtaken: true)) is none
+  expect broken_by(edited([(0, 0)], []), edited([each((4, 4), (0, 3))], [])) == rule
+  expect broken_by(markup_with([], [6]), markup_with([], [2])) == rule
+
+  is_overtaken = each(true, false)
+  expect broken_by(with_second_query(is_overtaken), with_second_query(not is_overtaken)) == rule
+}
+
+test "a new query is open, and isn't overtaken" {
+  rule = "a new query is open, and isn't overtaken"
+  expect broken_by(edited([(0, 3)], [0]), with_second_query(is_overtaken: false)) is none
+  expect broken_by(edited([(0, 3)], [0]), with_second_query(is_overtaken: true)) == rule
+  expect broken_by(markup_with([]), markup_with([:rejected])) == rule
+}

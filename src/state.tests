@@ -1,9 +1,9 @@
 // These tests break each of `State.rules` on purpose. The routes never do, so nothing else would
-// notice if a rule were weakened.
+// notice if a rule were weakened. They name the rule, or another that also refuses would hide that.
 
-// Returns whether the rules let `user_id` make this edit to a State with one manuscript, "m",
-// whose author is Ann and whose editor is Ed.
-fn is_allowed(user_id: Str, make_edit: fn(edit State)) -> Bool {
+// Returns the first rule that `user_id` would break by making this edit to a State with one
+// manuscript, "m", whose author is Ann and whose editor is Ed.
+fn broken_by(user_id: Str, make_edit: fn(edit State)) -> Text? {
   var before = State {}
   put_text(edit before, "one two")
   before.titles.put("m", Private<Title>("m", "Numbers"))
@@ -15,7 +15,7 @@ fn is_allowed(user_id: Str, make_edit: fn(edit State)) -> Bool {
   var after = copy before, tx = saved_state.fake_tx(user_id, Moment.epoch())
   make_edit(edit after)
   saved_state.run_rules(before, after, edit tx)
-  tx.broken_rule is none
+  "{try tx.broken_rule}"
 }
 
 fn seat(edit state: State, id: Str, member: Str, role: Role) {
@@ -23,22 +23,25 @@ fn seat(edit state: State, id: Str, member: Str, role: Role) {
 }
 
 test "a title never changes" {
-  expect not is_allowed("ann", state => state.titles.put("m", Private<Title>("m", "Words")))
+  rule = "a title never changes"
+  expect broken_by("ann", state => state.titles.put("m", Private<Title>("m", "Words"))) == rule
 }
 
 test "a manuscript's author is whoever uploaded it, for good" {
-  expect is_allowed("bo", state => seat(edit state, "n", "bo", :author))
-  expect not is_allowed("bo", state => seat(edit state, "n", "cy", :author))
-  expect not is_allowed("bo", state => seat(edit state, "m", "bo", :author))
-  expect not is_allowed("ann", state => seat(edit state, "m", "ann", :editor))
-  expect not is_allowed("ann", state => state.seats.remove(("m", "ann")))
+  rule = "a manuscript's author is whoever uploaded it, for good"
+  expect broken_by("bo", state => seat(edit state, "n", "bo", :author)) is none
+  expect broken_by("bo", state => seat(edit state, "n", "cy", :author)) == rule
+  expect broken_by("bo", state => seat(edit state, "m", "bo", :author)) == rule
+  expect broken_by("ann", state => seat(edit state, "m", "ann", :editor)) == rule
+  expect broken_by("ann", state => state.seats.remove(("m", "ann"))) == rule
 }
 
 test "only its author chooses a manuscript's team" {
-  expect is_allowed("ann", state => seat(edit state, "m", "bo", :editor))
-  expect is_allowed("ann", state => state.seats.remove(("m", "ed")))
-  expect not is_allowed("ed", state => seat(edit state, "m", "bo", :editor))
-  expect not is_allowed("bo", state => state.seats.remove(("m", "ed")))
+  rule = "only its author chooses a manuscript's team"
+  expect broken_by("ann", state => seat(edit state, "m", "bo", :editor)) is none
+  expect broken_by("ann", state => state.seats.remove(("m", "ed"))) is none
+  expect broken_by("ed", state => seat(edit state, "m", "bo", :editor)) == rule
+  expect broken_by("bo", state => state.seats.remove(("m", "ed"))) == rule
 }
 
 fn put_query(edit state: State, number: Int, wording: Words) {
@@ -47,10 +50,11 @@ fn put_query(edit state: State, number: Int, wording: Words) {
 }
 
 test "only an editor raises a query, and its words never change" {
-  expect is_allowed("ed", state => put_query(edit state, 2, "uno"))
-  expect not is_allowed("ann", state => put_query(edit state, 2, "uno"))
-  expect not is_allowed("ed", state => put_query(edit state, 1, "uno"))
-  expect not is_allowed("ed", state => state.queries.remove(("m", 1)))
+  rule = "only an editor raises a query, and its words never change"
+  expect broken_by("ed", state => put_query(edit state, 2, "uno")) is none
+  expect broken_by("ann", state => put_query(edit state, 2, "uno")) == rule
+  expect broken_by("ed", state => put_query(edit state, 1, "uno")) == rule
+  expect broken_by("ed", state => state.queries.remove(("m", 1))) == rule
 }
 
 fn put_answer(edit state: State, number: Int, answer: Remark) {
@@ -58,9 +62,10 @@ fn put_answer(edit state: State, number: Int, answer: Remark) {
 }
 
 test "only the author answers a query, and the answer never changes" {
-  expect is_allowed("ann", state => put_answer(edit state, 2, "No."))
-  expect not is_allowed("ed", state => put_answer(edit state, 2, "No."))
-  expect not is_allowed("ann", state => put_answer(edit state, 1, "No."))
+  rule = "only the author answers a query, and the answer never changes"
+  expect broken_by("ann", state => put_answer(edit state, 2, "No.")) is none
+  expect broken_by("ed", state => put_answer(edit state, 2, "No.")) == rule
+  expect broken_by("ann", state => put_answer(edit state, 1, "No.")) == rule
 }
 
 // Returns a markup with one query on "one" for each status, and a stet on one letter at each
@@ -90,19 +95,21 @@ fn put_stets(edit state: State, stets: [spans.Offset]) {
 }
 
 test "no query or stet is dropped, and a query is settled once" {
-  expect not is_allowed("ann", state => put_stets(edit state, []))
-  expect is_allowed("ann", state => put_markup(edit state, [:answered, :rejected]))
-  expect not is_allowed("ann", state => put_markup(edit state, [:open, each(:open, :answered)]))
-  expect not is_allowed("ann", state => put_markup(edit state, [:open]))
-  expect not is_allowed("ann", state => state.markups.remove("m"))
+  rule = "no query or stet is dropped, and a query is settled once"
+  expect broken_by("ann", state => put_stets(edit state, [])) == rule
+  expect broken_by("ann", state => put_markup(edit state, [:answered, :rejected])) is none
+  expect broken_by("ann", state => put_markup(edit state, [:open, each(:open, :answered)])) == rule
+  expect broken_by("ann", state => put_markup(edit state, [:open])) == rule
+  expect broken_by("ann", state => state.markups.remove("m")) == rule
 }
 
 test "only the author settles a query or marks a stet" {
-  expect is_allowed("ann", state => put_stets(edit state, [6, 5]))
-  expect not is_allowed("ed", state => put_stets(edit state, [6, 5]))
-  expect is_allowed("ed", state => put_markup(edit state, [:open, :rejected, :open]))
-  expect not is_allowed("ed", state => put_markup(edit state, [:answered, :rejected]))
-  expect not is_allowed("ed", state => put_markup(edit state, [:open, :rejected, :rejected]))
+  rule = "only the author settles a query or marks a stet"
+  expect broken_by("ann", state => put_stets(edit state, [6, 5])) is none
+  expect broken_by("ed", state => put_stets(edit state, [6, 5])) == rule
+  expect broken_by("ed", state => put_markup(edit state, [:open, :rejected, :open])) is none
+  expect broken_by("ed", state => put_markup(edit state, [:answered, :rejected])) == rule
+  expect broken_by("ed", state => put_markup(edit state, [:open, :rejected, :rejected])) == rule
 }
 
 fn put_text(edit state: State, text: Text) { state.pages.put(("m", 0), Private("m", text)) }
@@ -115,10 +122,11 @@ fn accept_first_query(edit state: State) {
 }
 
 test "a text changes only when an edit is accepted" {
-  expect is_allowed("ann", accept_first_query)
-  expect not is_allowed("ed", accept_first_query)
-  expect not is_allowed("ann", state => put_text(edit state, "1 two"))
-  expect not is_allowed("ann", state => state.pages.remove(("m", 0)))
+  rule = "a text changes only when an edit is accepted"
+  expect broken_by("ann", accept_first_query) is none
+  expect broken_by("ed", accept_first_query) == "only the author settles a query or marks a stet"
+  expect broken_by("ann", state => put_text(edit state, "1 two")) == rule
+  expect broken_by("ann", state => state.pages.remove(("m", 0))) == rule
 }
 
 // Returns a markup of "one two" with a query on each span, once those at `accepted` have been
@@ -137,7 +145,7 @@ fn edited(queried: [(spans.Offset, spans.Offset)], accepted: [Int]) -> Markup {
 }
 
 // Returns the first rule that the author would break by saving `now` in place of `was`.
-fn broken_by(was: Markup, now: Markup) -> Text? {
+fn broken_by_markup(was: Markup, now: Markup) -> Text? {
   var before = State {}
   seat(edit before, "m", "ann", :author)
   before.markups.put("m", Private("m", was))
@@ -150,9 +158,9 @@ fn broken_by(was: Markup, now: Markup) -> Text? {
 test "the revision goes up exactly when an edit is accepted" {
   rule = "the revision goes up exactly when an edit is accepted"
   (none_yet, first) = (edited([(0, 3), (4, 7)], []), edited([(0, 3), (4, 7)], [0]))
-  expect broken_by(none_yet, first) is none
-  expect broken_by(none_yet, edited([(0, 3), (4, 7)], [0, 1])) == rule
-  expect broken_by(edited([(0, 3)], []), edited([(0, 3), (4, 7)], [1])) == rule
+  expect broken_by_markup(none_yet, first) is none
+  expect broken_by_markup(none_yet, edited([(0, 3), (4, 7)], [0, 1])) == rule
+  expect broken_by_markup(edited([(0, 3)], []), edited([(0, 3), (4, 7)], [1])) == rule
   expect not counts_edits(first, edited([(0, 3), (4, 7)], [1]))
 }
 
@@ -167,17 +175,19 @@ fn with_second_query(is_overtaken: Bool) -> Markup {
 
 test "only an accepted edit moves a span or overtakes a query" {
   rule = "only an accepted edit moves a span or overtakes a query"
-  expect broken_by(edited([(0, 3), (0, 3)], []), with_second_query(is_overtaken: true)) is none
-  expect broken_by(edited([(0, 0)], []), edited([each((4, 4), (0, 3))], [])) == rule
-  expect broken_by(markup_with([], [6]), markup_with([], [2])) == rule
+  expect broken_by_markup(edited([(0, 3), (0, 3)], []), with_second_query(is_overtaken: true))
+    is none
+  expect broken_by_markup(edited([(0, 0)], []), edited([each((4, 4), (0, 3))], [])) == rule
+  expect broken_by_markup(markup_with([], [6]), markup_with([], [2])) == rule
 
   is_overtaken = each(true, false)
-  expect broken_by(with_second_query(is_overtaken), with_second_query(not is_overtaken)) == rule
+  expect broken_by_markup(with_second_query(is_overtaken), with_second_query(not is_overtaken))
+    == rule
 }
 
 test "a new query is open, and isn't overtaken" {
   rule = "a new query is open, and isn't overtaken"
-  expect broken_by(edited([(0, 3)], [0]), with_second_query(is_overtaken: false)) is none
-  expect broken_by(edited([(0, 3)], [0]), with_second_query(is_overtaken: true)) == rule
-  expect broken_by(markup_with([]), markup_with([:rejected])) == rule
+  expect broken_by_markup(edited([(0, 3)], [0]), with_second_query(is_overtaken: false)) is none
+  expect broken_by_markup(edited([(0, 3)], [0]), with_second_query(is_overtaken: true)) == rule
+  expect broken_by_markup(markup_with([]), markup_with([:rejected])) == rule
 }

@@ -113,14 +113,8 @@ pub fn Markup.accept(edit self, edit text: Prose, index: Int, wording: Prose) {
     }
   }
 
-  // Every span keeps its own place, and doesn't slide to equal words elsewhere.
-  claim if succeeds {
-    @marks[index].span.start == edited.start
-      and (every i, stet in old @stets { keeps_place(stet, @stets[i], edited, wording.size) })
-      and every i, mark in old @marks {
-        i == index or keeps_place(mark.span, @marks[i].span, edited, wording.size)
-      }
-  }
+  // Every span keeps its own place, and just the right queries are overtaken.
+  claim if succeeds { follows_edit(old self, self, index, wording.size) }
 
   // Whatever the edit is, stet words and accepted wording stay as written.
   claim every i, stet in old @stets { same_words(was.bytes, stet, text.bytes, @stets[i]) }
@@ -131,23 +125,9 @@ pub fn Markup.accept(edit self, edit text: Prose, index: Int, wording: Prose) {
   // An edit is refused for just these reasons, and then nothing changes.
   claim fails
     == ((old @marks)[index].status is not :open
-      or (old @marks)[index].is_overtaken
-      or (any stet in old @stets { share_text(stet, edited) })
-      or (any mark in old @marks { mark.status is :accepted and share_text(mark.span, edited) })
+      or has_conflict(old self, index)
       or was.size - (edited.end - edited.start) + wording.size > 4_000_000)
   claim if fails { identical(self, old self) and text == was }
-
-  // An edit overtakes the queries that it overlaps and its open rivals, and no others.
-  claim if succeeds {
-    every i, mark in old @marks {
-      if i != index {
-        @marks[i].is_overtaken
-          == (mark.is_overtaken
-            or share_text(mark.span, edited)
-            or (mark.status is :open and mark.span == edited))
-      }
-    }
-  }
 
   target = copy @marks[index]
   replaced = target.span
@@ -179,4 +159,38 @@ fn Mark.after_edit(self, replaced: Span, size: spans.Offset) -> Mark {
     status: @status,
     is_overtaken: @is_overtaken or is_rival or @span.overlaps(replaced),
   }
+}
+
+// The terms that claims use, here and in `State.rules`. They don't call the code above.
+
+// Whether a query overlaps a stet or an accepted edit, or has lost its place to one.
+pub spec fn has_conflict(markup: Markup, index: Int) -> Bool {
+  target = markup.marks.get(index) else return false
+  target.is_overtaken
+    or (any stet in markup.stets { share_text(stet, target.span) })
+    or any mark in markup.marks {
+      mark.status is :accepted and share_text(mark.span, target.span)
+    }
+}
+
+// Whether `now` is what `was` becomes when one query's words give way to `size` bytes. No span
+// slides to equal words elsewhere, and the edit overtakes the queries that it overlaps and its open
+// rivals, and no others.
+pub spec fn follows_edit(was: Markup, now: Markup, index: Int, size: Int) -> Bool {
+  edited = was.marks.get(index)?.span else return false
+  was.marks.size <= now.marks.size
+    and was.stets.size <= now.stets.size
+    and now.marks[index].span.start == edited.start
+    and now.marks[index].span.end == edited.start + size
+    and (every i, stet in was.stets { keeps_place(stet, now.stets[i], edited, size) })
+    and every i, mark in was.marks {
+      if i != index {
+        keeps_place(mark.span, now.marks[i].span, edited, size)
+          and now.marks[i].status == mark.status
+          and now.marks[i].is_overtaken
+            == (mark.is_overtaken
+              or share_text(mark.span, edited)
+              or (mark.status is :open and mark.span == edited))
+      }
+    }
 }

@@ -2,7 +2,7 @@
 import server/private_rows { Private }
 import server/saved_state { Tx }
 import server/store
-import ./markup { Markup }
+import ./markup { follows_edit, has_conflict, Markup }
 import ./pages { Pages, stored_text }
 import ./spans { reads, same_words }
 
@@ -145,6 +145,7 @@ pub State is saved_state.Stored {
     // These would compare too much text to run at every change, so they're only proved.
     if not tx.skips_proof {
       proved require every id: Text { keeps_protected_words(before, after, id) }
+      proved require every id: Text, index: Int { saves_exact_edit(before, after, id, index) }
       proved require if before.queries_have_their_words() { after.queries_have_their_words() }
     }
   }
@@ -215,6 +216,24 @@ spec fn keeps_protected_words(before: State, after: State, id: Str) -> Bool {
     and every i, mark in was.marks {
       if mark.status is :accepted { same_words(old_text, mark.span, new_text, now.marks[i].span) }
     }
+}
+
+// If a change accepts this query, it saves just what that one edit makes of the text and the
+// markup.
+spec fn saves_exact_edit(before: State, after: State, id: Str, index: Int) -> Bool {
+  was = before.markup(id) else return true
+  now = after.markup(id) else return false
+  target = was.marks.get(index) else return true
+  if target.status is not :open or now.marks.get(index)?.status != :accepted { return true }
+
+  query = before.queries.row((id, index + 1))?.read(private_rows.read_as(id)) else return false
+  wording = query.wording else return false
+  (old_text, edited) = (stored_text(before.pages, id), target.span)
+  edited.end <= old_text.size
+    and stored_text(after.pages, id)
+      == old_text[..edited.start] + wording.bytes + old_text[edited.end..]
+    and not has_conflict(was, index)
+    and follows_edit(was, now, index, wording.size)
 }
 
 // An accepted query's span holds its wording. Any other's holds the words that its editor quoted,

@@ -43,7 +43,7 @@ pub fn Markup.open_count(self) -> Int { @marks.count(mark => mark.status is :ope
 // same quote may now stand there by chance, and an empty one always does.
 pub fn Markup.locate(self, text: Prose, revision: Int, start: spans.Offset, quote: Str) -> Span {
   claim (fails :stale_revision) == (revision != @revision)
-  claim succeeds == (revision == @revision and has_quote(text, start, quote))
+  claim succeeds == (revision == @revision and has_quote(text.bytes, start, quote.bytes))
   claim if succeeds { result.start == start and result.end == start + quote.size }
 
   if revision != @revision { fail Refusal.stale_revision }

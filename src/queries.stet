@@ -2,6 +2,7 @@
 import json { Json }
 import server/http { Created, Reply, Request, Response, SignedIn }
 import server/private_rows { Private }
+import server/saved_state { Tx }
 import server/verbs { Verbs }
 import ./access { Viewer }
 import ./markup { Markup, Status }
@@ -49,7 +50,7 @@ pub fn describe(state: State, viewer: Viewer, markup: Markup, number: Int) -> Qu
   }
 }
 
-data NewQuery is Json {
+pub data NewQuery is Json {
   revision: Int,
   start: Offset,
   quote: Words,
@@ -61,27 +62,48 @@ fn raise(caller: SignedIn<Text>, request: Request, id: Str, new: NewQuery) -> Re
   // A repeated request gets its first reply without running the change, and that reply quotes the
   // text. So the role is tested here too, in case the caller has since lost it.
   access.viewer_for(database.state(), caller, id).permit(:raise_query)
-  database.write(request, caller, (state, tx) => {
-    viewer = access.writer_for(state, tx, id)
-    var markup = access.markup(state, viewer, :raise_query)
-    text = access.text(state, viewer)
-    index = markup.raise(markup.locate(text, new.revision, new.start, new.quote)) catch e {
-      fail refusals.explain(e)
-    }
+  database.write(request, caller, (state, tx) => Created(add(edit state, tx, id, new)).respond())
+}
 
-    number = index + 1
-    editor = tx.members.get(tx.user_id) else panic("accounts are never removed")
-    query = Query {
-      quote: new.quote,
-      question: new.question,
-      wording: new.wording,
-      raised_by: editor.name,
-    }
+pub fn add(edit state: State, tx: Tx, id: Str, new: NewQuery) -> QueryReply {
+  // An editor can always query words that are there, up to the limit, and never an old text.
+  claim succeeds
+    == ((old state).role(id, tx.user_id) == :editor
+      and (old state).has_passage(id, new.revision, new.start, new.quote)
+      and (old state).markup(id) is some(was)
+      and was.marks.size < 10_000)
 
-    state.markups.put(id, Private(id, markup))
-    state.queries.insert((id, number), Private(id, query))
-    Created(describe(state, viewer, markup, number)).respond()
-  })
+  // The query is saved at the place that the editor named, with the editor's words.
+  claim if succeeds {
+    state.markup(id) is some(now)
+      and result.number == now.marks.size
+      and (old state).markup(id)?.marks.size == result.number - 1
+      and now.marks.last() is some(mark)
+      and mark.span.start == new.start
+      and mark.span.end == new.start + new.quote.size
+      and state.query(id, result.number) is some(saved)
+      and (saved.quote, saved.question, saved.wording) == (new.quote, new.question, new.wording)
+  }
+
+  viewer = access.writer_for(state, tx, id)
+  var markup = access.markup(state, viewer, :raise_query)
+  text = access.text(state, viewer)
+  index = markup.raise(markup.locate(text, new.revision, new.start, new.quote)) catch e {
+    fail refusals.explain(e)
+  }
+
+  number = index + 1
+  editor = tx.members.get(tx.user_id) else panic("accounts are never removed")
+  query = Query {
+    quote: new.quote,
+    question: new.question,
+    wording: new.wording,
+    raised_by: editor.name,
+  }
+
+  state.markups.put(id, Private(id, markup))
+  state.queries.insert((id, number), Private(id, query))
+  describe(state, viewer, markup, number)
 }
 
 type PageSize = Int where 1 <= it <= 200

@@ -12,7 +12,7 @@ pub data Span { start: Offset, end: Offset } where start <= end
 // Returns the span of `quote` if that's what the text has at `start`. Clients send the words and
 // not just their offsets, so that a miscount is refused and doesn't mark the wrong ones.
 pub fn locate(text: Prose, start: Offset, quote: Str) -> Span? {
-  claim (result is not none) == has_quote(text, start, quote)
+  claim (result is not none) == has_quote(text.bytes, start, quote.bytes)
   claim if result is some(span) { span.start == start and reads(text.bytes, span, quote.bytes) }
 
   end = start + quote.size
@@ -42,9 +42,9 @@ pub spec fn reads(text: [u8], span: Span, words: [u8]) -> Bool {
 }
 
 // Whether the text has `quote` at `start`, in whole characters.
-pub spec fn has_quote(text: Str, start: Int, quote: Str) -> Bool {
+pub spec fn has_quote(text: [u8], start: Int, quote: [u8]) -> Bool {
   end = start + quote.size
-  text.is_boundary(start) and text.is_boundary(end) and text.bytes[start..end] == quote.bytes
+  text.is_boundary(start) and text.is_boundary(end) and text[start..end] == quote
 }
 
 // Whether `now` has the words in the new text that `was` had in the old one, if it was inside that.

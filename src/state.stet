@@ -4,7 +4,7 @@ import server/saved_state { Tx }
 import server/store
 import ./markup { follows_edit, has_conflict, Markup }
 import ./pages { Pages, stored_text }
-import ./spans { reads, same_words }
+import ./spans { has_quote, reads, same_words }
 
 pub const max_manuscripts_per_author = 200
 
@@ -203,7 +203,19 @@ fn adds_only_open_marks(before: Markup, after: Markup) -> Bool {
   }
 }
 
-spec fn State.markup(self, id: Str) -> Markup? { @markups.row(id)?.read(private_rows.read_as(id)) }
+// A manuscript's rows, as claims see them.
+pub spec fn State.markup(self, id: Str) -> Markup? {
+  @markups.row(id)?.read(private_rows.read_as(id))
+}
+
+pub spec fn State.query(self, id: Str, number: Int) -> Query? {
+  @queries.row((id, number))?.read(private_rows.read_as(id))
+}
+
+// Whether a client's offsets are into the text as it is now, and that has their quote there.
+pub spec fn State.has_passage(self, id: Str, revision: Int, start: Int, quote: Str) -> Bool {
+  @markup(id)?.revision == revision and has_quote(stored_text(@pages, id), start, quote.bytes)
+}
 
 // A manuscript's stet words and accepted wording are the same after a change as before it.
 spec fn keeps_protected_words(before: State, after: State, id: Str) -> Bool {
@@ -226,7 +238,7 @@ spec fn saves_exact_edit(before: State, after: State, id: Str, index: Int) -> Bo
   target = was.marks.get(index) else return true
   if target.status is not :open or now.marks.get(index)?.status != :accepted { return true }
 
-  query = before.queries.row((id, index + 1))?.read(private_rows.read_as(id)) else return false
+  query = before.query(id, index + 1) else return false
   wording = query.wording else return false
   (old_text, edited) = (stored_text(before.pages, id), target.span)
   edited.end <= old_text.size

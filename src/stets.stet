@@ -2,38 +2,60 @@
 import json { Json }
 import server/http { Created, Reply, Request, Response, SignedIn }
 import server/private_rows { Private }
+import server/saved_state { Tx }
 import server/verbs { Verbs }
 import ./access
 import ./manuscripts { whole_book }
+import ./markup { Markup }
 import ./refusals
 import ./spans { Offset, Prose, Span }
-import ./state { database }
+import ./state { database, State }
 
 pub fn add_routes(edit router: http.Router<Text>) {
   router.with(whole_book, group => group.write("POST /manuscripts/:id/stets", mark))
   router.read("GET /manuscripts/:id/stets", list)
 }
 
-data Stet is Json { start: Int, end: Int }
+pub data Stet is Json { start: Int, end: Int }
 
 fn describe(span: Span) -> Stet { Stet { start: span.start, end: span.end } }
 
-data NewStet is Json { revision: Int, start: Offset, quote: Prose }
+pub data NewStet is Json { revision: Int, start: Offset, quote: Prose }
   where not quote.is_empty(), "the quote can't be empty"
 
 fn mark(caller: SignedIn<Text>, request: Request, id: Str, new: NewStet) -> Response {
-  database.write(request, caller, (state, tx) => {
-    viewer = access.writer_for(state, tx, id)
-    var markup = access.markup(state, viewer, :mark_stet)
-    text = access.text(state, viewer)
-    span = markup.locate(text, new.revision, new.start, new.quote) catch e {
-      fail refusals.explain(e)
-    }
+  database.write(request, caller, (state, tx) => Created(add(edit state, tx, id, new)).respond())
+}
 
-    markup.mark_stet(span) catch e { fail refusals.explain(e) }
-    state.markups.put(id, Private(id, markup))
-    Created(describe(span)).respond()
-  })
+pub fn add(edit state: State, tx: Tx, id: Str, new: NewStet) -> Stet {
+  spec end = new.start + new.quote.size
+
+  // The author can always mark words that are there, up to the limit, and never an old text.
+  claim succeeds
+    == ((old state).role(id, tx.user_id) == :author
+      and (old state).has_passage(id, new.revision, new.start, new.quote)
+      and (old state).markup(id) is some(was)
+      and (was.stets.size < 10_000 or is_marked(was, new.start, end)))
+
+  // The stet is saved at the place that the author named.
+  claim if succeeds {
+    state.markup(id) is some(now) and is_marked(now, new.start, end)
+  }
+
+  viewer = access.writer_for(state, tx, id)
+  var markup = access.markup(state, viewer, :mark_stet)
+  text = access.text(state, viewer)
+  span = markup.locate(text, new.revision, new.start, new.quote) catch e {
+    fail refusals.explain(e)
+  }
+
+  markup.mark_stet(span) catch e { fail refusals.explain(e) }
+  state.markups.put(id, Private(id, markup))
+  describe(span)
+}
+
+spec fn is_marked(markup: Markup, start: Int, end: Int) -> Bool {
+  any stet in markup.stets { stet.start == start and stet.end == end }
 }
 
 data Stets is Json { revision: Int, stets: List<Stet> }

@@ -3,12 +3,15 @@
 import json { Json }
 import server/http { Request, Response, SignedIn }
 import server/private_rows { Private }
+import server/saved_state { Tx }
 import server/verbs { Verbs }
 import ./access
-import ./queries
+import ./markup { has_conflict, Status }
+import ./pages { stored_text }
+import ./queries { QueryReply }
 import ./refusals
 import ./spans { Prose }
-import ./state { database, Remark }
+import ./state { database, Remark, State }
 
 pub fn add_routes(edit router: http.Router<Text>) {
   router.write("POST /manuscripts/:id/queries/:number/accept", accept)
@@ -18,40 +21,98 @@ pub fn add_routes(edit router: http.Router<Text>) {
 
 fn accept(caller: SignedIn<Text>, request: Request, id: Str, number: Int) -> Response {
   database.write(request, caller, (state, tx) => {
-    viewer = access.writer_for(state, tx, id)
-    var markup = access.markup(state, viewer, :settle_query)
-    var text: Prose = access.text(state, viewer)
-    wording = access.query(state, viewer, number).wording else fail refusals.explain(:no_wording)
-    replaced = copy markup.marks[number - 1].span
-    markup.accept(edit text, number - 1, wording) catch e { fail refusals.explain(e) }
-    access.save_edited_text(edit state, viewer, text, replaced, wording.size)
-    state.markups.put(id, Private(id, markup))
-    http.json_of(200, queries.describe(state, viewer, markup, number))
+    http.json_of(200, accept_wording(edit state, tx, id, number))
   })
+}
+
+pub fn accept_wording(edit state: State, tx: Tx, id: Str, number: Int) -> QueryReply {
+  viewer = access.writer_for(state, tx, id)
+  var markup = access.markup(state, viewer, :settle_query)
+  var text: Prose = access.text(state, viewer)
+  wording = access.query(state, viewer, number).wording else fail refusals.explain(:no_wording)
+  replaced = copy markup.marks[number - 1].span
+  markup.accept(edit text, number - 1, wording) catch e { fail refusals.explain(e) }
+  access.save_edited_text(edit state, viewer, text, replaced, wording.size)
+  state.markups.put(id, Private(id, markup))
+  queries.describe(state, viewer, markup, number)
+}
+
+// Nothing calls this. It holds the claims of `accept_wording`, because with claims of its own the
+// prover stops reading that function's body, which the proofs of `State.rules` need. Those rules
+// say what an accepted edit does to the text and the spans.
+pub fn accepts_when_it_should(edit state: State, tx: Tx, id: Str, number: Int) {
+  // The author can accept any wording that has no conflict and fits. A refusal changes nothing.
+  claim succeeds
+    == (may_settle(old state, tx.user_id, id, number)
+      and (old state).query(id, number)?.wording is some(words)
+      and (old state).markup(id) is some(was)
+      and not has_conflict(was, number - 1)
+      and was.marks.get(number - 1)?.span is some(edited)
+      and stored_text(old state.pages, id).size - (edited.end - edited.start) + words.size
+        <= 4_000_000)
+  claim if succeeds { settles_just(old state, state, id, number, :accepted) }
+  claim if fails { identical(state, old state) }
+
+  _ = accept_wording(edit state, tx, id, number)
 }
 
 fn reject(caller: SignedIn<Text>, request: Request, id: Str, number: Int) -> Response {
   database.write(request, caller, (state, tx) => {
-    viewer = access.writer_for(state, tx, id)
-    var markup = access.markup(state, viewer, :settle_query)
-    query = access.query(state, viewer, number)
-    if query.wording is none { fail refusals.explain(:no_wording) }
-    markup.close(number - 1, :rejected) catch e { fail refusals.explain(e) }
-    state.markups.put(id, Private(id, markup))
-    http.json_of(200, queries.describe(state, viewer, markup, number))
+    http.json_of(200, reject_wording(edit state, tx, id, number))
   })
+}
+
+pub fn reject_wording(edit state: State, tx: Tx, id: Str, number: Int) -> QueryReply {
+  claim succeeds
+    == (may_settle(old state, tx.user_id, id, number)
+      and (old state).query(id, number)?.wording is not none)
+  claim if succeeds { settles_just(old state, state, id, number, :rejected) }
+
+  viewer = access.writer_for(state, tx, id)
+  var markup = access.markup(state, viewer, :settle_query)
+  query = access.query(state, viewer, number)
+  if query.wording is none { fail refusals.explain(:no_wording) }
+  markup.close(number - 1, :rejected) catch e { fail refusals.explain(e) }
+  state.markups.put(id, Private(id, markup))
+  queries.describe(state, viewer, markup, number)
 }
 
 data Answer is Json { answer: Remark }
 
 fn answer(caller: SignedIn<Text>, request: Request, id: Str, number: Int, new: Answer) -> Response {
   database.write(request, caller, (state, tx) => {
-    viewer = access.writer_for(state, tx, id)
-    var markup = access.markup(state, viewer, :settle_query)
-    _ = access.query(state, viewer, number)  // This fails if there's no such query.
-    markup.close(number - 1, :answered) catch e { fail refusals.explain(e) }
-    state.markups.put(id, Private(id, markup))
-    state.answers.insert((id, number), Private(id, new.answer))
-    http.json_of(200, queries.describe(state, viewer, markup, number))
+    http.json_of(200, save_answer(edit state, tx, id, number, new.answer))
   })
+}
+
+pub fn save_answer(edit state: State, tx: Tx, id: Str, number: Int, remark: Remark) -> QueryReply {
+  // Any open query can be answered, so no conflict can hold up the typesetters for good.
+  claim succeeds == may_settle(old state, tx.user_id, id, number)
+  claim if succeeds {
+    settles_just(old state, state, id, number, :answered) and result.answer == remark
+  }
+
+  viewer = access.writer_for(state, tx, id)
+  var markup = access.markup(state, viewer, :settle_query)
+  _ = access.query(state, viewer, number)  // This fails if there's no such query.
+  markup.close(number - 1, :answered) catch e { fail refusals.explain(e) }
+  state.markups.put(id, Private(id, markup))
+  state.answers.insert((id, number), Private(id, remark))
+  queries.describe(state, viewer, markup, number)
+}
+
+// Whether this is an open query on the member's own book.
+spec fn may_settle(state: State, member: Str, id: Str, number: Int) -> Bool {
+  state.role(id, member) == :author
+    and state.query(id, number) is not none
+    and state.markup(id)?.marks.get(number - 1)?.status == :open
+}
+
+// Whether this query now has `status`, and the book's other queries have the ones that they had.
+spec fn settles_just(before: State, after: State, id: Str, number: Int, status: Status) -> Bool {
+  was = before.markup(id) else return false
+  now = after.markup(id) else return false
+  now.marks.size == was.marks.size and every index, mark in was.marks {
+    now.marks[index].status == if index == number - 1 { status } else { mark.status }
+  }
 }

@@ -67,7 +67,7 @@ pub fn progress(state: State, viewer: Viewer) -> Progress {
 
 // This is the only way to a manuscript's text, so no route can give it to a typesetter early.
 pub fn text(state: State, viewer: Viewer) -> Prose {
-  claim fails == (viewer.role is :typesetter and has_open_query(state, viewer))
+  claim fails == (viewer.role is :typesetter and state.has_open_query(viewer.reader.owner))
   claim if succeeds {
     result.bytes == pages.stored_text(state.pages, viewer.reader.owner)
   }
@@ -91,12 +91,6 @@ pub fn save_edited_text(
   size: Offset,
 ) {
   pages.save_edited(edit state.pages, viewer.reader, text, replaced, size)
-}
-
-spec fn has_open_query(state: State, viewer: Viewer) -> Bool {
-  state.markups.row(viewer.reader.owner) is some(row)
-    and row.read(viewer.reader) is some(saved)
-    and any mark in saved.marks { mark.status is :open }
 }
 
 // Returns the markup, if the viewer may do `action` with it.

@@ -3,9 +3,11 @@ import error
 import json { Json }
 import server/http { Created, Reply, Request, Response, SignedIn }
 import server/private_rows { Private }
+import server/saved_state { Tx }
 import server/verbs { Verbs }
 import ./access { Viewer }
 import ./markup { Markup }
+import ./pages { stored_text }
 import ./spans { max_text_size, Prose }
 import ./state { database, max_manuscripts_per_author, Role, Seat, State, Title }
 
@@ -35,19 +37,23 @@ fn summary(state: State, viewer: Viewer) -> Summary {
 data Upload is Json { title: Title, text: Prose }
 
 fn create(caller: SignedIn<Text>, request: Request, new: Upload) -> Response {
-  database.write(request, caller, (state, tx) => {
-    if state.seats.count_by(it => it.author, tx.user_id) >= max_manuscripts_per_author {
-      fail error.conflict("You have too many manuscripts.", code: "too_many_manuscripts")
-    }
+  database.write(request, caller, (state, tx) => Created(add(edit state, edit tx, new)).respond())
+}
 
-    id = tx.new_id()
-    state.titles.insert(id, Private(id, new.title))
-    state.markups.insert(id, Private(id, Markup()))
-    state.seats.insert((id, tx.user_id), Seat { role: :author })
-    viewer = access.writer_for(state, tx, id)
-    access.save_new_text(edit state, viewer, new.text)
-    Created(summary(state, viewer)).respond()
-  })
+fn add(edit state: State, edit tx: Tx, new: Upload) -> Summary {
+  claim if succeeds { stored_text(state.pages, result.id) == new.text.bytes }
+
+  if state.seats.count_by(it => it.author, tx.user_id) >= max_manuscripts_per_author {
+    fail error.conflict("You have too many manuscripts.", code: "too_many_manuscripts")
+  }
+
+  id = tx.new_id()
+  state.titles.insert(id, Private(id, new.title))
+  state.markups.insert(id, Private(id, Markup()))
+  state.seats.insert((id, tx.user_id), Seat { role: :author })
+  viewer = access.writer_for(state, tx, id)
+  access.save_new_text(edit state, viewer, new.text)
+  summary(state, viewer)
 }
 
 type PageSize = Int where 1 <= it <= 200
@@ -67,16 +73,29 @@ fn list(caller: SignedIn<Text>, request: Request, wanted: Wanted) -> Summaries {
   })
 }
 
-data Manuscript is Json { id: Text, title: Text, revision: Int, text: Text }
+pub data Manuscript is Json { id: Text, title: Text, revision: Int, text: Text }
 
 fn show(caller: SignedIn<Text>, request: Request, id: Str) -> Manuscript {
-  database.read(request, state => {
-    viewer = access.viewer_for(state, caller, id)
-    Manuscript {
-      id,
-      title: access.title(state, viewer),
-      revision: access.progress(state, viewer).revision,
-      text: access.text(state, viewer),
-    }
-  })
+  database.read(request, state => read_one(state, caller, id))
+}
+
+pub fn read_one(state: State, caller: SignedIn<Text>, id: Str) -> Manuscript {
+  // Everyone on the team gets the text, except a typesetter while a query is open.
+  claim succeeds
+    == (state.role(id, caller.id) is some(role)
+      and not (role is :typesetter and state.has_open_query(id)))
+
+  // Offsets into this text are good for just as long as this revision is the latest.
+  claim if succeeds {
+    result.text.bytes == stored_text(state.pages, id)
+      and state.markup(id)?.revision == result.revision
+  }
+
+  viewer = access.viewer_for(state, caller, id)
+  Manuscript {
+    id,
+    title: access.title(state, viewer),
+    revision: access.progress(state, viewer).revision,
+    text: access.text(state, viewer),
+  }
 }

@@ -126,9 +126,25 @@ fn list(caller: SignedIn<Text>, request: Request, id: Str, wanted: Wanted) -> Qu
 }
 
 fn show(caller: SignedIn<Text>, request: Request, id: Str, number: Int) -> QueryReply {
-  database.read(request, state => {
-    viewer = access.viewer_for(state, caller, id)
-    markup = access.markup(state, viewer, :read_markup)
-    describe(state, viewer, markup, number)
-  })
+  database.read(request, state => read_one(state, caller, id, number))
+}
+
+pub fn read_one(state: State, caller: SignedIn<Text>, id: Str, number: Int) -> QueryReply {
+  claim succeeds
+    == (state.role(id, caller.id) is some(:author | :editor)
+      and state.query(id, number) is not none)
+
+  // The reply has the query's own words, and says where it stands in the latest revision.
+  claim if succeeds {
+    state.query(id, number) is some(saved)
+      and (result.quote, result.wording) == (saved.quote, saved.wording)
+      and state.markup(id) is some(now)
+      and result.revision == now.revision
+      and now.marks.get(number - 1) is some(mark)
+      and (result.status, result.start, result.end) == (mark.status, mark.span.start, mark.span.end)
+  }
+
+  viewer = access.viewer_for(state, caller, id)
+  markup = access.markup(state, viewer, :read_markup)
+  describe(state, viewer, markup, number)
 }

@@ -212,6 +212,10 @@ pub spec fn State.query(self, id: Str, number: Int) -> Query? {
   @queries.row((id, number))?.read(private_rows.read_as(id))
 }
 
+pub spec fn State.has_open_query(self, id: Str) -> Bool {
+  @markup(id) is some(saved) and any mark in saved.marks { mark.status is :open }
+}
+
 // Whether a client's offsets are into the text as it is now, and that has their quote there.
 pub spec fn State.has_passage(self, id: Str, revision: Int, start: Int, quote: Str) -> Bool {
   @markup(id)?.revision == revision and has_quote(stored_text(@pages, id), start, quote.bytes)

@@ -95,6 +95,8 @@ pub fn save_edited_text(
 
 // Returns the markup, if the viewer may do `action` with it.
 pub fn markup(state: State, viewer: Viewer, action: Action) -> Markup {
+  claim if succeeds { viewer.role is not :typesetter }
+
   viewer.permit(action)
   viewer.open(state.markups.get(viewer.manuscript()))
 }
@@ -108,6 +110,8 @@ pub fn query(state: State, viewer: Viewer, number: Int) -> Query {
 }
 
 pub fn answer(state: State, viewer: Viewer, number: Int) -> Remark? {
+  claim if succeeds { viewer.role is not :typesetter }
+
   viewer.permit(:read_markup)
   viewer.open(some(try state.answers.get((viewer.manuscript(), number))))
 }

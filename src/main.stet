@@ -14,6 +14,7 @@ import ./access
 import ./accounts
 import ./manuscripts
 import ./pages
+import ./privacy
 import ./queries
 import ./settling
 import ./state { database }
@@ -29,6 +30,15 @@ claim never uses private_rows.read_as except [
 
 // A text is only read where typesetters are held back.
 claim never uses pages.load except [access.text]
+
+// Of the functions that open any other row, only the first two serve a typesetter.
+claim never uses access.Viewer.open except [
+  access.title,
+  access.progress,
+  access.markup,
+  access.query,
+  access.answer,
+]
 
 fn add_routes(edit router: http.Router<Text>) {
   accounts.add_routes(edit router)

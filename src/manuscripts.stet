@@ -63,6 +63,10 @@ data Summaries { manuscripts: List<Summary>, next: Text? }
 Summaries is Json { writes_null = true }
 
 fn list(caller: SignedIn<Text>, request: Request, wanted: Wanted) -> Summaries {
+  // A typesetter may list a book that's held back.
+  claim never uses access.text
+  claim never uses access.Viewer.open except [access.title, access.progress]
+
   database.read(request, state => {
     seats = state.seats.all_with_key(it => it.member, caller.id)
     page = seats.page(wanted.from, wanted.limit, ((id, _), _) => {

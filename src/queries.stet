@@ -106,23 +106,25 @@ pub fn add(edit state: State, tx: Tx, id: Str, new: NewQuery) -> QueryReply {
   describe(state, viewer, markup, number)
 }
 
-type PageSize = Int where 1 <= it <= 200
-data Wanted is http.Query { status: Status?, from: Text = "", limit: PageSize = 50 }
+pub type PageSize = Int where 1 <= it <= 200
+pub data Wanted is http.Query { status: Status?, from: Text = "", limit: PageSize = 50 }
 
-data QueriesReply { queries: List<QueryReply>, next: Text? }
+pub data QueriesReply { queries: List<QueryReply>, next: Text? }
 QueriesReply is Json { writes_null = true }
 
 fn list(caller: SignedIn<Text>, request: Request, id: Str, wanted: Wanted) -> QueriesReply {
-  database.read(request, state => {
-    viewer = access.viewer_for(state, caller, id)
-    markup = access.markup(state, viewer, :read_markup)
-    page = state.queries.all().under(id).page(wanted.from, wanted.limit, ((_, number), _) => {
-      if wanted.status is some(status) and markup.marks[number - 1].status != status { return none }
-      describe(state, viewer, markup, number)
-    })
+  database.read(request, state => read_page(state, caller, id, wanted))
+}
 
-    QueriesReply { queries: page.items, next: page.next }
+pub fn read_page(state: State, caller: SignedIn<Text>, id: Str, wanted: Wanted) -> QueriesReply {
+  viewer = access.viewer_for(state, caller, id)
+  markup = access.markup(state, viewer, :read_markup)
+  page = state.queries.all().under(id).page(wanted.from, wanted.limit, ((_, number), _) => {
+    if wanted.status is some(status) and markup.marks[number - 1].status != status { return none }
+    describe(state, viewer, markup, number)
   })
+
+  QueriesReply { queries: page.items, next: page.next }
 }
 
 fn show(caller: SignedIn<Text>, request: Request, id: Str, number: Int) -> QueryReply {

@@ -58,11 +58,13 @@ spec fn is_marked(markup: Markup, start: Int, end: Int) -> Bool {
   any stet in markup.stets { stet.start == start and stet.end == end }
 }
 
-data Stets is Json { revision: Int, stets: List<Stet> }
+pub data Stets is Json { revision: Int, stets: List<Stet> }
 
 fn list(caller: SignedIn<Text>, request: Request, id: Str) -> Stets {
-  database.read(request, state => {
-    markup = access.markup(state, access.viewer_for(state, caller, id), :read_markup)
-    Stets { revision: markup.revision, stets: markup.stets.map(describe) }
-  })
+  database.read(request, state => read_all(state, caller, id))
+}
+
+pub fn read_all(state: State, caller: SignedIn<Text>, id: Str) -> Stets {
+  markup = access.markup(state, access.viewer_for(state, caller, id), :read_markup)
+  Stets { revision: markup.revision, stets: markup.stets.map(describe) }
 }

@@ -10,6 +10,10 @@ import ./state { database, Role, Seat, State }
 const max_team_size = 100
 
 pub fn add_routes(edit router: http.Router<Text>) {
+  // These routes look inside none of a manuscript's private rows.
+  claim never uses access.text
+  claim never uses access.Viewer.open
+
   router.read("GET /manuscripts/:id/team", list)
   router.write("PUT /manuscripts/:id/team/:name", appoint)
   router.write("DELETE /manuscripts/:id/team/:name", dismiss)

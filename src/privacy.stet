@@ -1,0 +1,68 @@
+// Proves that while a query is open, what a typesetter is sent doesn't depend on the manuscript's
+// text, queries, answers or stets. Nothing calls this code.
+import error
+import server/http { SignedIn }
+import server/saved_state { Tx }
+import ./manuscripts { Manuscript }
+import ./queries { NewQuery, QueriesReply, QueryReply, Wanted }
+import ./settling
+import ./state { Remark, State }
+import ./stets { NewStet, Stet, Stets }
+
+// Every route that reads those rows, with its inputs. Add a case for each new one.
+pub type Call =
+  | get_manuscript
+  | get_queries(Wanted)
+  | get_query(Int)
+  | get_stets
+  | raise(NewQuery)
+  | accept(Int)
+  | reject(Int)
+  | answer(Int, Remark)
+  | mark_stet(NewStet)
+
+type Outcome =
+  | manuscript(Manuscript)
+  | queries(QueriesReply)
+  | query(QueryReply)
+  | stets(Stets)
+  | stet(Stet)
+  | refused(error.Error)
+
+fn reply_to(edit state: State, caller: SignedIn<Text>, tx: Tx, id: Str, call: Call) -> Outcome {
+  match call {
+    :get_manuscript => :manuscript(manuscripts.read_one(state, caller, id))
+    :get_queries(wanted) => :queries(queries.read_page(state, caller, id, wanted))
+    :get_query(number) => :query(queries.read_one(state, caller, id, number))
+    :get_stets => :stets(stets.read_all(state, caller, id))
+    :raise(new) => :query(queries.add(edit state, tx, id, new))
+    :accept(number) => :query(settling.accept_wording(edit state, tx, id, number))
+    :reject(number) => :query(settling.reject_wording(edit state, tx, id, number))
+    :answer(number, remark) => :query(settling.save_answer(edit state, tx, id, number, remark))
+    :mark_stet(new) => :stet(stets.add(edit state, tx, id, new))
+  }
+}
+
+spec fn is_held_back(state: State, member: Str, id: Str) -> Bool {
+  state.role(id, member) == :typesetter and state.has_open_query(id)
+}
+
+// The two states need have nothing in common but that the caller is held back in both. The whole
+// refusal is compared, so it can't name a word or a length either.
+pub fn typesetter_learns_nothing(
+  edit one: State,
+  edit other: State,
+  caller: SignedIn<Text>,
+  tx: Tx,
+  id: Str,
+  call: Call,
+) -> ProofOnly<Bool> fails nothing {
+  claim result
+
+  spec applies = tx.user_id == caller.id
+    and is_held_back(one, caller.id, id)
+    and is_held_back(other, caller.id, id)
+  first = reply_to(edit one, caller, tx, id, call) catch refusal { Outcome.refused(refusal) }
+  second = reply_to(edit other, caller, tx, id, call) catch refusal { Outcome.refused(refusal) }
+  proof_only(if applies { first is :refused(_) and identical(first, second) })
+}

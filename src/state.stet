@@ -142,11 +142,12 @@ pub State is saved_state.Stored {
       tx.keeps_rule("a new query is open, and isn't overtaken", queries_start_open)
     proved require kept_queries_start_open
 
-    // These would compare too much text to run at every change, so they're only proved.
+    // These would read too much to run at every change, so they're only proved.
     if not tx.skips_proof {
       proved require every id: Text { keeps_protected_words(before, after, id) }
       proved require every id: Text, index: Int { saves_exact_edit(before, after, id, index) }
       proved require if before.queries_have_their_words() { after.queries_have_their_words() }
+      proved require if before.marks_have_queries() { after.marks_have_queries() }
     }
   }
 }
@@ -270,4 +271,15 @@ spec fn State.queries_have_their_words(self) -> Bool {
   every id: Text, number: Int { @query_has_its_words(id, number) }
 }
 
-pub proof fn new_state_is_valid() { claim State {}.queries_have_their_words() }
+// An open mark holds typesetters back, and without a query nobody could settle it.
+spec fn State.marks_have_queries(self) -> Bool {
+  every id: Text, number: Int {
+    if @markup(id) is some(saved) and 1 <= number <= saved.marks.size {
+      @query(id, number) is not none
+    }
+  }
+}
+
+pub proof fn new_state_is_valid() {
+  claim State {}.queries_have_their_words() and State {}.marks_have_queries()
+}

@@ -106,3 +106,61 @@ test "while a query is open, nothing that a typesetter is sent depends on the bo
     _ = team.typesetter.post("{path}/queries/3/reject", "")
   })
 }
+
+type Write = raise | accept | reject | answer | stet | appoint | dismiss
+
+// Sends one write to a book whose first query is open. Sending it again repeats its idempotency
+// key.
+fn send(book: scenes.Book, write: Write) -> scenarios.Reply {
+  author = book.author.with_header("idempotency-key", book.path)
+  editor = book.editor.with_header("idempotency-key", book.path)
+  passage = json.object().put("revision", 0).put("start", 4).put("quote", "two")
+  match write {
+    :raise => editor.post("{book.path}/queries", passage.put("question", "Why?").finish())
+    :accept => scenes.Book { ..book, author }.accept(1)
+    :reject => scenes.Book { ..book, author }.reject(1)
+    :answer => scenes.Book { ..book, author }.answer(1, "No.")
+    :stet => author.post("{book.path}/stets", passage.finish())
+    :appoint => set_role(author, book.path, book.typesetter.name, "editor")
+    :dismiss => author.delete("{book.path}/team/{book.editor.name}")
+  }
+}
+
+// Gives the same people another book, with one open query.
+fn queried_book(team: scenes.Book) -> scenes.Book {
+  id = scenes.upload(team.author, "one two").text_at("id")
+  book = scenes.Book { ..team, path: "/manuscripts/{id}" }
+  expect set_role(book.author, book.path, book.editor.name, "editor").status() == 204
+  expect book.suggest("one", "1").status() == 201
+  book
+}
+
+// All that the author can see of a book, apart from its id.
+fn contents(book: scenes.Book) -> List<Text> {
+  [book.text()]
+    + ["queries", "stets", "team"].map(part => book.author.get("{book.path}/{part}").body)
+}
+
+test "whatever fails, a write is done whole or not at all, and is kept if it was acknowledged" {
+  set_time_limit(5m)
+  write = each(Write.all)
+  with_server(() => {
+    team = new_book("")
+    (book, twin) = (queried_book(team), queried_book(team))
+
+    // The twin shows what the write does when nothing fails.
+    undone = contents(twin)
+    status = send(twin, write).status()
+    done = contents(twin)
+    expect status < 300 and done != undone
+
+    reply = simulate(() => send(book, write))
+    scenarios.power_loss()
+    scenarios.start([])
+    expect contents(book) == done or (contents(book) == undone and reply.end != :status(status))
+
+    // A client that tries again gets it done once.
+    expect send(book, write).status() == status and contents(book) == done
+    expect contents(twin) == done
+  })
+}

@@ -1,3 +1,4 @@
+import tasks
 import server/scenarios
 import ./scenes { new_book, refusal, with_server }
 
@@ -101,5 +102,36 @@ test "a repeat doesn't show a query's words to someone who is no longer an edito
     // The key is still remembered if they come back.
     _ = scenes.set_role(book.author, book.path, "ed", "editor")
     expect retrying.ask("one").int_at("number") == 1 and book.query(2).status() == 404
+  })
+}
+
+test "a place to insert that's raised as an earlier edit is accepted moves with it, or is refused" {
+  with_server(() => {
+    book = new_book("one two three")
+    _ = book.suggest("one", "1")
+    comma = `{"revision":0,"start":7,"quote":"","question":"Comma?","wording":","}`
+    (raised, accepted) = simulate(only: [], () => {
+      tasks.all(() => book.editor.post("{book.path}/queries", comma), () => book.accept(1))
+    })
+
+    expect accepted.status() == 200
+    if raised.status() == 201 {
+      expect book.accept(2).status() == 200 and book.text() == "1 two, three"
+    } else {
+      expect refusal(raised) == "409 stale_revision" and book.query(2).status() == 404
+    }
+  })
+}
+
+test "queries that arrive together each get their own number and words" {
+  with_server(() => {
+    (book, words) = (new_book("one two three"), ["one", "two", "three"])
+    replies = simulate(only: [], () => tasks.map_index(3, i => book.ask(words[i])))
+    expect replies.map(reply => reply.int_at("number")).sorted() == [1, 2, 3]
+    for i, reply in replies {
+      saved = book.query(reply.int_at("number"))
+      expect book.text()[saved.int_at("start")..saved.int_at("end")] == words[i]
+      expect saved.body == reply.body
+    }
   })
 }

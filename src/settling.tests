@@ -136,3 +136,13 @@ test "whatever fails, an acknowledged edit is kept, and none is half done or don
     expect book.text() == "zero one 2 three" and words_of(book, 3) == "three"
   })
 }
+
+test "an edit that would make the text too long is refused, and its query stays open" {
+  with_server(() => {
+    text = "a".repeat(4_000_000)
+    book = new_book(text)
+    _ = book.suggest("a", "bb")
+    expect refusal(book.accept(1)) == "409 too_long"
+    expect book.text() == text and book.query(1).text_at("status") == "open"
+  })
+}

@@ -64,24 +64,49 @@ queries, 10,000 stets and 100 people. A title takes 1,000 bytes, a question or a
 a query's quote or wording 10,000.
 
 ## What's proved
-The proofs trust the server library's store and sign-in, and cover calls that don't panic.
+The proofs trust the server library's store and sign-in, and cover calls that don't panic. They take
+someone's role to be whatever `State.role` looks up.
 
-For every route:
+**For every route, including any that's added later** (src/state.stet and src/main.stet):
+- A text changes only when an edit is accepted. What's then saved is the old text with that query's
+  wording in place of its span, and the edit overlaps no stet or accepted edit.
+- Only an accepted edit moves a query or a stet. Each keeps its own place, even if it's empty or the
+  same words stand elsewhere: every byte that the edit spares is before it, in it or after it, as it
+  was.
 - A query's span holds the words that its editor quoted, until an edit overlaps it or takes its
-  place to insert. An accepted query's span holds its wording.
-- Stet words and accepted wording never change, and a text changes only when an edit is accepted.
-- Only a book's editors raise queries. Only its author settles them, marks stets and chooses the
-  team. A query is settled once, and no query or stet is dropped.
+  place to insert. Nothing else marks it as overtaken, and nothing clears that mark.
+- An accepted query's span holds its wording. Stet words and accepted wording never change.
+- `revision` goes up by one when an edit is accepted, and never changes otherwise.
+- Only a book's editors raise queries, and each starts open. Only its author settles them, marks
+  stets and chooses the team. A query is settled once, and no query or stet is dropped.
 - A manuscript's title, text, queries and stets are read only for its team, or to check a change.
-- The one function that reads a text refuses exactly when a typesetter asks and a query is open.
+  The functions that read them refuse a typesetter the queries, answers and stets, and the text
+  while a query is open.
 
-For the function that accepts an edit:
-- It puts the wording in place of the query's span, and changes nothing else in the text.
-- It refuses exactly when the query is settled, overlaps a stet or an accepted edit, has lost its
-  place to another edit, or would make the text too long. Then it changes nothing.
+The rules that have a name in `State.rules` are also checked at each change. The four at its end are
+only proved, and the last two of those suppose that the saved data began empty and has kept them.
 
-**Only tested:** that the routes pass those functions the right values and report their results
-rightly, that a stet is put where the author asked, that stale revisions are refused, and the
-quotas. So are requests that arrive together, and that saved changes outlast crashes and disk
-faults. Spans and conflicts are also compared with a model that has no offsets, and
-test/largest.stet takes the largest text and query through the built server.
+**For the functions that today's routes call:**
+- An upload is saved as it was sent. Anyone on the team gets the saved text and its revision, except
+  a typesetter while a query is open. One query is shown with its saved quote, wording, status and
+  place.
+- An editor's query or the author's stet is taken exactly when its revision is the latest, its quote
+  is there and the book has room for it. It's saved at the place that was named.
+- The author can accept an open query's wording exactly when it has no conflict and fits, and a
+  refusal changes nothing. The author can reject any open query that has wording, and answer any
+  open query. Each settles the query that was named, and no other.
+- While a query is open, a typesetter is refused by each route for the book's text, queries and
+  stets, and the refusal is the same whatever those hold (src/privacy.stet). They can still see the
+  title, the team and how many queries are open. Timing isn't covered.
+
+**Only tested:**
+- That each handler passes its request to the right function and sends back the result, and what the
+  lists of manuscripts, queries, stets and people hold.
+- That an upload or a change to the team is taken when it should be, and their quotas.
+- That on the whole server nothing an outsider is sent depends on whether a book exists, and nothing
+  a waiting typesetter is sent depends on its words. A former editor's repeated request is refused.
+- Requests that arrive together, and that each write to a manuscript is saved whole or not at all,
+  and outlasts crashes and disk faults once it's acknowledged.
+
+Spans and conflicts are also compared with a model that has no offsets, and test/largest.stet takes
+the largest text and query through the built server.

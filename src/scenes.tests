@@ -9,9 +9,11 @@ pub fn sign_up(name: Str) -> TestClient { enter("/join", name) }
 
 pub fn log_in(name: Str) -> TestClient { enter("/login", name) }
 
-fn enter(path: Str, name: Str) -> TestClient {
-  login = json.object().put("name", name).put("password", "{name} password").finish()
-  as_user(name).with_login(anonymous().post(path, login))
+fn enter(path: Str, name: Str) -> TestClient { as_user(name).with_login(send_login(path, name)) }
+
+pub fn send_login(path: Str, name: Str) -> Reply {
+  anonymous()
+    .post(path, json.object().put("name", name).put("password", "{name} password").finish())
 }
 
 pub fn upload(author: TestClient, text: Str) -> Reply {

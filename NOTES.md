@@ -28,6 +28,8 @@
 - Marking a stet doesn't settle the queries on its words. Marking the same span again changes nothing.
 - A suggestion has to differ from the words that it quotes, and a stet can't be empty.
 - Someone has one role on a manuscript. The author can't be replaced, removed or given another.
+- An older account whose name is an email address can log in and be an author, but can't be put on
+  another's team. Its owner has to sign up under another name for that.
 - A dismissed editor's queries stay, and still have to be settled.
 - Someone who is no longer an editor is refused even if they repeat an earlier request to raise a
   query under its `idempotency-key`.

@@ -28,7 +28,8 @@ call $ty GET $book                      # "It was a stormy night."
 
 ## Routes
 `POST /join` and `POST /login` take `{name, password}` and return a bearer `token`, which
-`POST /logout` ends. Whoever uploads a manuscript is its author. Below, `…` is `/manuscripts/ID`.
+`POST /logout` ends. A name has up to 64 bytes, and can't be an email address: an `@` after its first
+character is refused. Whoever uploads a manuscript is its author. Below, `…` is `/manuscripts/ID`.
 
 | Route | Who | Body or reply |
 |-|-|-|
@@ -102,7 +103,8 @@ only proved, and the last two of those suppose that the saved data began empty a
 **Only tested:**
 - That each handler passes its request to the right function and sends back the result, and what the
   lists of manuscripts, queries, stets and people hold.
-- That an upload or a change to the team is taken when it should be, and their quotas.
+- That an upload or a change to the team is taken when it should be, and their quotas. Whoever can
+  sign up can be put on a team.
 - That on the whole server nothing an outsider is sent depends on whether a book exists, and nothing
   a waiting typesetter is sent depends on its words. A former editor's repeated request is refused.
 - Requests that arrive together, and that each write to a manuscript is saved whole or not at all,

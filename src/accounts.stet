@@ -1,5 +1,6 @@
 // Signing up and logging in, which both give out a bearer token. An account has no role of its own,
 // since one person may write one book and edit another.
+import error
 import server/http { Anyone, NoLimit, Request, Response, SignedIn }
 import server/members
 import server/verbs { Verbs }
@@ -16,7 +17,15 @@ pub fn add_routes(edit router: http.Router<Text>) {
 }
 
 fn join(_: Anyone<NoLimit>, request: Request) -> Response {
-  members.sign_up_by_name(request, database)
+  members.sign_up_and_log_in(request, members.login_in(request, "name"), database, (_, member) => {
+    // An email address can't be looked up until it's confirmed, and this service sends no mail. So
+    // no author could ever put this member on a team.
+    if member.unconfirmed {
+      fail error.new(400, "A name can't look like an email address.", code: "bad_name")
+    }
+
+    member.to_member().to_response()
+  })
 }
 
 fn log_in(_: Anyone<NoLimit>, request: Request) -> Response {

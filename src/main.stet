@@ -28,6 +28,18 @@ claim never uses private_rows.read_as except [
   state.State.rules,
 ]
 
+// Even on a member's behalf, only these look inside a row. The claims below say who may use
+// `Viewer.open` and `pages.load`, and the two that save a text return none of it.
+claim never uses private_rows.Private.read except [
+  access.Viewer.open,
+  pages.load,
+  pages.save_new,
+  pages.save_edited,
+  state.State.rules,
+]
+
+claim never uses private_rows.Private.read_for_index
+
 // A text is only read where typesetters are held back.
 claim never uses pages.load except [access.text]
 

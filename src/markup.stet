@@ -63,7 +63,10 @@ pub fn Markup.raise(edit self, span: Span) -> Int {
 }
 
 pub fn Markup.mark_stet(edit self, span: Span) {
-  claim if succeeds { @stets.has(span) }
+  claim if succeeds {
+    @stets == if (old @stets).has(span) { old @stets } else { old @stets + [span] }
+  }
+
   claim @marks == old @marks
 
   if @stets.has(span) { return }

@@ -42,6 +42,17 @@ pub fn add(edit state: State, tx: Tx, id: Str, new: NewStet) -> Stet {
     state.markup(id) is some(now) and is_marked(now, new.start, end)
   }
 
+  // A stet can't be lifted, so no other words may get one. Nor may it settle a query, since that
+  // could release the text to typesetters.
+  claim if succeeds {
+    (old state).markup(id) is some(was)
+      and state.markup(id) is some(now)
+      and now.marks == was.marks
+      and every stet in now.stets {
+        was.stets.has(stet) or (stet.start == new.start and stet.end == end)
+      }
+  }
+
   viewer = access.writer_for(state, tx, id)
   var markup = access.markup(state, viewer, :mark_stet)
   text = access.text(state, viewer)

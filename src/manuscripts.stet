@@ -41,7 +41,9 @@ fn create(caller: SignedIn<Text>, request: Request, new: Upload) -> Response {
 }
 
 fn add(edit state: State, edit tx: Tx, new: Upload) -> Summary {
-  claim if succeeds { stored_text(state.pages, result.id) == new.text.bytes }
+  claim if succeeds {
+    state.title(result.id) == new.title and stored_text(state.pages, result.id) == new.text.bytes
+  }
 
   if state.seats.count_by(it => it.author, tx.user_id) >= max_manuscripts_per_author {
     fail error.conflict("You have too many manuscripts.", code: "too_many_manuscripts")
@@ -88,6 +90,8 @@ pub fn read_one(state: State, caller: SignedIn<Text>, id: Str) -> Manuscript {
   claim succeeds
     == (state.role(id, caller.id) is some(role)
       and not (role is :typesetter and state.has_open_query(id)))
+
+  claim if succeeds { state.title(id) == result.title }
 
   // Offsets into this text are good for just as long as this revision is the latest.
   claim if succeeds {

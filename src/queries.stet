@@ -140,6 +140,8 @@ pub fn read_one(state: State, caller: SignedIn<Text>, id: Str, number: Int) -> Q
   claim if succeeds {
     state.query(id, number) is some(saved)
       and (result.quote, result.wording) == (saved.quote, saved.wording)
+      and (result.question, result.raised_by) == (saved.question, saved.raised_by)
+      and result.answer == state.answer(id, number)
       and state.markup(id) is some(now)
       and result.revision == now.revision
       and now.marks.get(number - 1) is some(mark)

@@ -89,7 +89,9 @@ pub fn save_answer(edit state: State, tx: Tx, id: Str, number: Int, remark: Rema
   // Any open query can be answered, so no conflict can hold up the typesetters for good.
   claim succeeds == may_settle(old state, tx.user_id, id, number)
   claim if succeeds {
-    settles_just(old state, state, id, number, :answered) and result.answer == remark
+    settles_just(old state, state, id, number, :answered)
+      and state.answer(id, number) == remark
+      and result.answer == remark
   }
 
   viewer = access.writer_for(state, tx, id)

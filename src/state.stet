@@ -205,12 +205,18 @@ fn adds_only_open_marks(before: Markup, after: Markup) -> Bool {
 }
 
 // A manuscript's rows, as claims see them.
+pub spec fn State.title(self, id: Str) -> Text? { @titles.row(id)?.read(private_rows.read_as(id)) }
+
 pub spec fn State.markup(self, id: Str) -> Markup? {
   @markups.row(id)?.read(private_rows.read_as(id))
 }
 
 pub spec fn State.query(self, id: Str, number: Int) -> Query? {
   @queries.row((id, number))?.read(private_rows.read_as(id))
+}
+
+pub spec fn State.answer(self, id: Str, number: Int) -> Text? {
+  @answers.row((id, number))?.read(private_rows.read_as(id))
 }
 
 pub spec fn State.has_open_query(self, id: Str) -> Bool {

@@ -110,11 +110,13 @@ spec fn may_settle(state: State, member: Str, id: Str, number: Int) -> Bool {
     and state.markup(id)?.marks.get(number - 1)?.status == :open
 }
 
-// Whether this query now has `status`, and the book's other queries have the ones that they had.
+// Whether this query now has `status`, and every other query, on any book, has the one that it had.
 spec fn settles_just(before: State, after: State, id: Str, number: Int, status: Status) -> Bool {
   was = before.markup(id) else return false
   now = after.markup(id) else return false
-  now.marks.size == was.marks.size and every index, mark in was.marks {
-    now.marks[index].status == if index == number - 1 { status } else { mark.status }
-  }
+  (every other: Text { other == id or after.markup(other) == before.markup(other) })
+    and now.marks.size == was.marks.size
+    and every index, mark in was.marks {
+      now.marks[index].status == if index == number - 1 { status } else { mark.status }
+    }
 }

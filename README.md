@@ -88,14 +88,15 @@ The rules that have a name in `State.rules` are also checked at each change. The
 only proved, and the last two of those suppose that the saved data began empty and has kept them.
 
 **For the functions that today's routes call:**
-- An upload is saved as it was sent. Anyone on the team gets the saved text and its revision, except
-  a typesetter while a query is open. One query is shown with its saved quote, wording, status and
-  place.
+- An upload's title and text are saved as they were sent. Anyone on the team gets them, with the
+  text's revision, except a typesetter while a query is open. One query is shown with its saved
+  quote, question, wording, answer, status and place.
 - An editor's query or the author's stet is taken exactly when its revision is the latest, its quote
-  is there and the book has room for it. It's saved at the place that was named.
-- The author can accept an open query's wording exactly when it has no conflict and fits, and a
-  refusal changes nothing. The author can reject any open query that has wording, and answer any
-  open query. Each settles the query that was named, and no other.
+  is there and the book has room for it. It's saved at the place that was named. Marking a stet
+  marks no other words, and settles no query.
+- The author can accept an open query's wording exactly when it fits, overlaps no stet or accepted
+  edit, and hasn't been overtaken. A refusal changes nothing. The author can reject any open query
+  that has wording, and answer any open query. Each settles the query that was named, and no other.
 - While a query is open, a typesetter is refused by each route for the book's text, queries and
   stets, and the refusal is the same whatever those hold (src/privacy.stet). They can still see the
   title, the team and how many queries are open. Timing isn't covered.
@@ -103,8 +104,8 @@ only proved, and the last two of those suppose that the saved data began empty a
 **Only tested:**
 - That each handler passes its request to the right function and sends back the result, and what the
   lists of manuscripts, queries, stets and people hold.
-- That an upload or a change to the team is taken when it should be, and their quotas. Whoever can
-  sign up can be put on a team.
+- That an upload or a change to the team is taken when it should be, and their quotas.
+- That whoever can sign up can be put on a team by their name.
 - That on the whole server nothing an outsider is sent depends on whether a book exists, and nothing
   a waiting typesetter is sent depends on its words. A former editor's repeated request is refused.
 - Requests that arrive together, and that each write to a manuscript is saved whole or not at all,

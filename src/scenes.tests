@@ -13,7 +13,7 @@ fn enter(path: Str, name: Str) -> TestClient { as_user(name).with_login(send_log
 
 pub fn send_login(path: Str, name: Str) -> Reply {
   anonymous()
-    .post(path, json.object().put("name", name).put("password", "{name} password").finish())
+    .post(path, json.object().put("name", name).put("password", "a long password").finish())
 }
 
 pub fn upload(author: TestClient, text: Str) -> Reply {

@@ -83,3 +83,10 @@ pub fn Book.collect(self) -> Reply { @typesetter.get(@path) }
 pub fn Book.stet(self, quote: Str) -> Reply {
   @author.post("{@path}/stets", @passage(quote).finish())
 }
+
+// A book whose one query is open, and suggests "stormy" for "dark".
+pub fn dark_night() -> Book {
+  book = new_book("It was a dark night.")
+  expect book.suggest("dark", "stormy").status() == 201
+  book
+}

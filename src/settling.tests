@@ -1,6 +1,6 @@
 import tasks
 import server/scenarios
-import ./scenes { new_book, refusal, with_server }
+import ./scenes { dark_night, new_book, refusal, with_server }
 
 with scenarios
 
@@ -144,5 +144,64 @@ test "an edit that would make the text too long is refused, and its query stays 
     _ = book.suggest("a", "bb")
     expect refusal(book.accept(1)) == "409 too_long"
     expect book.text() == text and book.query(1).text_at("status") == "open"
+  })
+}
+
+test "an accept that brings wording of its own is refused, and changes nothing" {
+  with_server(() => {
+    book = dark_night()
+    reply = book.author.post("{book.path}/queries/1/accept", `{"wording":"wild"}`)
+    expect refusal(reply) == "400 unknown_name" and reply.text_at("field") == "wording"
+    expect book.text() == "It was a dark night."
+    expect book.author.get(book.path).int_at("revision") == 0
+    expect book.query(1).text_at("status") == "open"
+    expect refusal(book.collect()) == "409 unresolved_queries"
+
+    expect book.accept(1).status() == 200
+    collected = book.collect()
+    expect collected.text_at("text") == "It was a stormy night."
+    expect collected.int_at("revision") == 1
+  })
+}
+
+test "a reject that brings a reason is refused, and its query stays open" {
+  with_server(() => {
+    book = dark_night()
+    path = "{book.path}/queries/1/reject"
+    reply = book.author.post(path, `{"answer":"It echoes the title."}`)
+    expect refusal(reply) == "400 unknown_name" and reply.text_at("field") == "answer"
+    expect book.query(1).text_at("status") == "open"
+
+    expect book.author.post(path, `{}`).status() == 200
+    expect book.collect().text_at("text") == "It was a dark night."
+  })
+}
+
+test "the only body that an accept takes is an empty object" {
+  with_server(() => {
+    book = dark_night()
+    path = "{book.path}/queries/1/accept"
+    for body in ["wild", "[]", "null"] {
+      expect book.author.post(path, body).status() == 400
+      expect book.query(1).text_at("status") == "open"
+    }
+
+    expect book.author.post(path, `{}`).status() == 200
+  })
+}
+
+test "an accept or a reject that brings words in its query string is refused" {
+  action = each("accept", "reject")
+  with_server(() => {
+    book = dark_night()
+    path = "{book.path}/queries/1/{action}"
+    for query in ["wording=wild", "wording", "&w%6Frding=wild&answer=No"] {
+      reply = book.author.post("{path}?{query}", "")
+      expect refusal(reply) == "400 unknown_name" and reply.text_at("field") == "wording"
+    }
+
+    expect book.author.post("{path}?=wild", `{}`).status() == 400
+    expect book.query(1).text_at("status") == "open"
+    expect book.author.post("{path}?", "").status() == 200
   })
 }

@@ -164,3 +164,45 @@ test "whatever fails, a write is done whole or not at all, and is kept if it was
     expect contents(twin) == done
   })
 }
+
+// Sends a body to every route that writes to a manuscript or its team, as the author and as the
+// editor. Each has to refuse it and change nothing.
+fn refusals_of(body: Str) -> List<scenarios.Reply> {
+  book = scenes.dark_night()
+  before = contents(book)
+  var replies = List<scenarios.Reply>()
+  for (method, pattern) in scenarios.served_routes() {
+    if method is "GET" | "HEAD" or not pattern.starts_with("/manuscripts") { continue }
+    path = pattern
+      .replace("/manuscripts/:id", book.path)
+      .replace(":number", "1")
+      .replace(":name", book.editor.name)
+    for client in [book.author, book.editor] {
+      reply = client.call(method, path, body)
+      expect "{method} {pattern} {reply.status()}" == "{method} {pattern} 400"
+      replies.push(reply)
+    }
+  }
+
+  expect not replies.is_empty() and contents(book) == before
+  replies
+}
+
+test "no write to a manuscript ignores a field" (name: Text, value: Text?) {
+  with_server(() => {
+    // No route has a field that begins with a digit.
+    body = json.object().put("1{name}", value).finish()
+    expect refusals_of(body).all(reply => reply.text_at("error") == "unknown_name")
+  })
+}
+
+test "no write to a manuscript ignores a body that isn't an object" (text: Text) {
+  with_server(() => {
+    if not text.is_empty() and not text.contains("\{") { _ = refusals_of(text) }
+  })
+}
+
+test "that holds for JSON of any other type, a form, and an object with more after it" {
+  body = each(" ", "null", "0", "true", `""`, "[]", "[\{}]", "\{", "\{} wild", "wording=wild")
+  with_server(() => { _ = refusals_of(body) })
+}

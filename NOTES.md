@@ -23,8 +23,6 @@
 - Can accepted wording be corrected? The spec refuses any edit that overlaps an accepted one, so
   here it can't, even by a query that's raised later. That goes for a deletion too: once "colour"
   has lost its "u", no edit can replace "color".
-- Should a body that's sent to accept or reject be refused? Here it's ignored, so an author who
-  sends wording of their own gets the editor's, and a reason for rejecting isn't saved.
 
 ## Rules that must always hold
 1. My query keeps pointing at the same words, however the passages before it grow or shrink.
@@ -37,6 +35,7 @@
 6. Only the book's author settles a query or marks a stet, and a query is settled once. Only its
    editors raise queries, and nobody outside its team sees any of it.
 7. What the service said it saved is still there after a crash.
+8. If I send something with an accept or a reject, the service never says yes while ignoring it.
 
 ## Other rules
 - Two open suggestions to insert at the same place conflict once one is accepted, even if it was a

@@ -38,7 +38,7 @@ character is refused. Whoever uploads a manuscript is its author. Below, `…` i
 | `GET …` | the team, but a typesetter only while no query is open | `title`, `revision` and `text` |
 | `GET …/team` | the team | Names and roles |
 | `PUT …/team/NAME` | author | `{role}`, which is `editor` or `typesetter` |
-| `DELETE …/team/NAME` | author | |
+| `DELETE …/team/NAME` | author | No body |
 | `POST …/queries` | editor | `{revision, start, quote, question}`, and optionally `wording` |
 | `GET …/queries`, `GET …/queries/N` | author, editor | Each query's `status`, its `start` and `end` now, and its `answer`. The list takes `?status=open` |
 | `POST …/queries/N/accept`, `POST …/queries/N/reject` | author | No body. The query must have `wording` |
@@ -48,6 +48,10 @@ character is refused. Whoever uploads a manuscript is its author. Below, `…` i
 
 The lists of manuscripts and queries come in pages: pass a reply's `next` as `?from=`, with a `limit`
 of up to 200. Send an `idempotency-key` header to make a write to a manuscript safe to retry.
+
+Where the table says "No body", `{}` will do too. Any other body gets 400, and so does a query
+string. A field in either gets `unknown_name`, with its name in `field`. To give a reason for turning
+wording down, answer the query.
 
 **Spans.** `start` and `end` count bytes of UTF-8, and `end` isn't included. To name a span, send the
 `revision` of the text that you read, where the span starts, and its words as `quote`. An empty
@@ -105,6 +109,8 @@ only proved, and the last two of those suppose that the saved data began empty a
 - That each handler passes its request to the right function and sends back the result, and what the
   lists of manuscripts, queries, stets and people hold.
 - That an upload or a change to the team is taken when it should be, and their quotas.
+- That no write to a manuscript or its team ignores what's in its body, and that accept, reject and
+  removing someone from the team refuse a query string.
 - That whoever can sign up can be put on a team by their name.
 - That on the whole server nothing an outsider is sent depends on whether a book exists, and nothing
   a waiting typesetter is sent depends on its words. A former editor's repeated request is refused.

@@ -6,6 +6,7 @@ import server/private_rows { Private }
 import server/saved_state { Tx }
 import server/verbs { Verbs }
 import ./access
+import ./inputs { NothingSent }
 import ./markup { has_conflict, Status }
 import ./pages { stored_text }
 import ./queries { QueryReply }
@@ -19,7 +20,13 @@ pub fn add_routes(edit router: http.Router<Text>) {
   router.write("POST /manuscripts/:id/queries/:number/answer", answer)
 }
 
-fn accept(caller: SignedIn<Text>, request: Request, id: Str, number: Int) -> Response {
+fn accept(
+  caller: SignedIn<Text>,
+  request: Request,
+  id: Str,
+  number: Int,
+  _: NothingSent,
+) -> Response {
   database.write(request, caller, (state, tx) => {
     http.json_of(200, accept_wording(edit state, tx, id, number))
   })
@@ -56,7 +63,13 @@ pub fn accepts_when_it_should(edit state: State, tx: Tx, id: Str, number: Int) {
   _ = accept_wording(edit state, tx, id, number)
 }
 
-fn reject(caller: SignedIn<Text>, request: Request, id: Str, number: Int) -> Response {
+fn reject(
+  caller: SignedIn<Text>,
+  request: Request,
+  id: Str,
+  number: Int,
+  _: NothingSent,
+) -> Response {
   database.write(request, caller, (state, tx) => {
     http.json_of(200, reject_wording(edit state, tx, id, number))
   })

@@ -5,6 +5,7 @@ import server/http { Request, Response, SignedIn }
 import server/saved_state { Tx }
 import server/verbs { Verbs }
 import ./access
+import ./inputs { NothingSent }
 import ./state { database, Role, Seat, State }
 
 const max_team_size = 100
@@ -55,7 +56,13 @@ fn appoint(
   })
 }
 
-fn dismiss(caller: SignedIn<Text>, request: Request, id: Str, name: Str) -> Response {
+fn dismiss(
+  caller: SignedIn<Text>,
+  request: Request,
+  id: Str,
+  name: Str,
+  _: NothingSent,
+) -> Response {
   database.write(request, caller, (state, tx) => {
     member = member_to_change(state, tx, id, name)
     if not state.seats.has((id, member)) { fail error.not_found() }

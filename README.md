@@ -29,7 +29,10 @@ call $ty GET $book                      # "It was a stormy night."
 ## Routes
 `POST /join` and `POST /login` take `{name, password}` and return a bearer `token`, which
 `POST /logout` ends. A name has up to 64 bytes, and can't be an email address: an `@` after its first
-character is refused. Whoever uploads a manuscript is its author. Below, `…` is `/manuscripts/ID`.
+character is refused. **Keep your password safe.** There's no sign-in by email, and a password can't
+be changed or reset, so a book whose author is locked out can't be finished.
+
+Whoever uploads a manuscript is its author. Below, `…` is `/manuscripts/ID`.
 
 | Route | Who | Body or reply |
 |-|-|-|

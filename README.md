@@ -9,7 +9,14 @@ typesetters collect the text once none is open.
     tmp/main
 
 It listens on `HOST`:`PORT` (127.0.0.1:8080), and keeps its data in the folder `DATA` (data/).
-Anyone who can reach it may sign up. With curl and jq:
+
+**Set `JOIN_CODE` if anyone but your own people can reach it,** and give them that code. Without one,
+anyone may sign up, and a stranger's uploads can fill the memory and stop every book. Those who have
+the code are trusted: they can still fill the memory or flood the service. It needs at least 12
+bytes, and with fewer, or an empty one, the service doesn't start. Make it long and random, since
+nothing limits guesses at it. Setting or changing it leaves existing accounts and tokens working.
+
+With no code set, and with curl and jq:
 
 ```sh
 call() { curl -s -X "$2" "127.0.0.1:8080$3" -H "Authorization: Bearer $1" ${4:+--json "$4"}; echo; }
@@ -28,9 +35,12 @@ call $ty GET $book                      # "It was a stormy night."
 
 ## Routes
 `POST /join` and `POST /login` take `{name, password}` and return a bearer `token`, which
-`POST /logout` ends. A name has up to 64 bytes, and can't be an email address: an `@` after its first
-character is refused. **Keep your password safe.** There's no sign-in by email, and a password can't
-be changed or reset, so a book whose author is locked out can't be finished.
+`POST /logout` ends. While `JOIN_CODE` is set, `/join` also needs exactly that text as `code`, or it
+gets 403 `bad_join_code`. A name has up to 64 bytes, and can't be an email address: an `@` after its
+first character is refused.
+
+**Keep your password safe.** There's no sign-in by email, and a password can't be changed or reset,
+so a book whose author is locked out can't be finished.
 
 Whoever uploads a manuscript is its author. Below, `…` is `/manuscripts/ID`.
 

@@ -1,9 +1,11 @@
 // Signing up and logging in, which both give out a bearer token. An account has no role of its own,
 // since one person may write one book and edit another.
 import error
+import settings
 import server/http { Anyone, NoLimit, Request, Response, SignedIn }
 import server/members
 import server/verbs { Verbs }
+import ./join_code { JoinCode }
 import ./state { database }
 
 pub fn add_routes(edit router: http.Router<Text>) {
@@ -17,7 +19,11 @@ pub fn add_routes(edit router: http.Router<Text>) {
 }
 
 fn join(_: Anyone<NoLimit>, request: Request) -> Response {
-  members.sign_up_and_log_in(request, members.login_in(request, "name"), database, (_, member) => {
+  login = members.login_in(request, "name")
+
+  // This comes before the sign-up, whose 409 would tell a stranger which names are taken.
+  settings.Given<JoinCode>.get().check(request)
+  members.sign_up_and_log_in(request, login, database, (_, member) => {
     // An email address can't be looked up until it's confirmed, and this service sends no mail. So
     // no author could ever put this member on a team.
     if member.unconfirmed {

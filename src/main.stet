@@ -12,6 +12,7 @@ import server/private_rows
 import server/saved_state
 import ./access
 import ./accounts
+import ./join_code
 import ./manuscripts
 import ./pages
 import ./privacy
@@ -70,13 +71,14 @@ fn main() {
   system.private_file_modes()  // so that this machine's other users can't read what it saves
   host = settings.host("HOST") else "127.0.0.1"
   port = settings.port("PORT") else 8080
+  code = join_code.from_settings()
 
   // A body has room for the longest query, even if every byte of it is escaped.
   http_config = http.Config { max_body: 160_000, logged_params: ["id", "number"] }
 
   // Check the settings first, since opening the data may upgrade it, and that can't be undone.
   http_config.validate(host)
-  with saved_state.Store = database.open() {
+  with settings.Given = settings.give(code), saved_state.Store = database.open() {
     cores.each(config.core_count(port), _ => {
       http.serve(
         host,

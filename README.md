@@ -104,6 +104,13 @@ someone's role to be whatever `State.role` looks up.
 The rules that have a name in `State.rules` are also checked at each change. The four at its end are
 only proved, and the last two of those suppose that the saved data began empty and has kept them.
 
+**For sign-up** (src/main.stet and src/join_code.stet):
+- The sign-up only runs once its request has passed the check of the join code. That passes exactly
+  when no code was read at startup, or the request's `code` equals it byte for byte. Reading
+  `JOIN_CODE` is only tested.
+- Nothing uses the other ways to make an account that server/members and server/password_reset have.
+  That list is kept by hand.
+
 **For the functions that today's routes call:**
 - An upload's title and text are saved as they were sent. Anyone on the team gets them, with the
   text's revision, except a typesetter while a query is open. One query is shown with its saved
@@ -124,6 +131,8 @@ only proved, and the last two of those suppose that the saved data began empty a
 - That an upload or a change to the team is taken when it should be, and their quotas.
 - That no write to a manuscript or its team ignores what's in its body, and that accept, reject and
   removing someone from the team refuse a query string.
+- That a short join code stops the service, that no route makes an account without the code, and that
+  a refusal is the same for a name that's taken. The code is in no reply, log line or saved data.
 - That whoever can sign up can be put on a team by their name.
 - That on the whole server nothing an outsider is sent depends on whether a book exists, and nothing
   a waiting typesetter is sent depends on its words. A former editor's repeated request is refused.

@@ -27,6 +27,13 @@ fn is_long_enough(secret: settings.Secret?) -> Bool {
 }
 
 pub fn JoinCode.check(self, request: Request) {
+  // It passes exactly when sign-up is open, or this request's field has the code's very bytes.
+  claim succeeds
+    == (@secret is none
+      or (any account.text_if_sent(from, field) returned some(given) {
+        from == request and field == "code" and @secret?.expose().exact_bytes() == given.bytes
+      }))
+
   secret = @secret else return
 
   // Reading the field fails if it isn't text or has a NUL, and then it isn't the code.

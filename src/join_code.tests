@@ -132,3 +132,38 @@ test "without a code sign-up is open" {
     expect send_login("/join", "di").status() == 200 and join("fay", "anything").status() == 200
   })
 }
+
+test "any other code is refused" (code: Text) {
+  with_code(press_code, () => {
+    for wrong in [code, "{press_code}{code}", "{code}{press_code}"] {
+      if wrong != press_code { expect is_turned_away(join("bo", wrong)) }
+    }
+  })
+}
+
+// This asks the server for its routes, so it covers any that's added later.
+test "no route makes an account without the code, for a stranger or for a member" {
+  with_code(press_code, () => {
+    ann = as_user("ann").with_login(join("ann", press_code))
+    id = scenes.upload(ann, "one").text_at("id")
+    expect stored_rows("kit_people").size == 1
+
+    // The member logs in for each route, since one of them logs out.
+    for (method, pattern) in scenarios.served_routes() {
+      for client in [anonymous(), log_in("ann")] {
+        for path in scenarios.fill_in_path(pattern, [id, "bo", "1"]) {
+          for body in [
+            "",
+            login_fields("bo").finish(),
+            login_fields("bo").put("code", "a wrong code").finish(),
+            `{"role":"editor"}`,
+          ] {
+            _ = client.call(method, path, body)
+          }
+        }
+      }
+
+      expect "{pattern} {stored_rows("kit_people").size}" == "{pattern} 1"
+    }
+  })
+}

@@ -8,11 +8,12 @@ import server/auth
 import server/config
 import server/http
 import server/members
+import server/password_reset
 import server/private_rows
 import server/saved_state
 import ./access
 import ./accounts
-import ./join_code
+import ./join_code { JoinCode }
 import ./manuscripts
 import ./pages
 import ./privacy
@@ -52,6 +53,23 @@ claim never uses access.Viewer.open except [
   access.query,
   access.answer,
 ]
+
+// Nobody is signed up until their own request has passed the check of the join code.
+claim before members.sign_up_and_log_in(request, _, _, _) inside accounts.join {
+  JoinCode.check(_, request) returned _
+}
+
+// The library's other ways to make an account would skip that check. src/join_code.tests looks for
+// any that isn't listed here.
+claim never uses members.add_account
+claim never uses members.add_admin_from_env
+claim never uses members.add_admin_from_env_with
+claim never uses members.sign_up
+claim never uses members.sign_up_as_guest
+claim never uses members.sign_up_by_name
+claim never uses members.sign_up_with_identity
+claim never uses password_reset.invite
+claim never uses password_reset.invite_by_hand
 
 fn add_routes(edit router: http.Router<Text>) {
   accounts.add_routes(edit router)

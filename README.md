@@ -62,9 +62,9 @@ Whoever uploads a manuscript is its author. Below, `…` is `/manuscripts/ID`.
 The lists of manuscripts and queries come in pages: pass a reply's `next` as `?from=`, with a `limit`
 of up to 200. Send an `idempotency-key` header to make a write to a manuscript safe to retry.
 
-Where the table says "No body", `{}` will do too. Any other body gets 400, and so does a query
-string. A field in either gets `unknown_name`, with its name in `field`. To give a reason for turning
-wording down, answer the query.
+Where the table says "No body", `{}` will do too. Any other body gets 400 (or 413 past 160,000
+bytes), and so does a query string. A field in either gets `unknown_name`, with its name in `field`.
+To give a reason for turning wording down, answer the query.
 
 **Spans.** `start` and `end` count bytes of UTF-8, and `end` isn't included. To name a span, send the
 `revision` of the text that you read, where the span starts, and its words as `quote`. An empty

@@ -5,14 +5,18 @@
 2. Words that I marked stet, and wording that I accepted, are never changed by another edit, even
    when requests arrive together.
 3. An edit that's refused changes nothing: the text is as it was, and the query is still open.
-4. Accepting an edit puts exactly the suggested wording in place of exactly the queried words.
+4. Accepting an edit puts exactly the offer's wording in place of exactly the queried words.
    Nothing else changes my text.
 5. A typesetter never gets the text while a query is unresolved, and can get it once none is.
-6. Only the book's author settles a query or marks a stet, and a query is settled once. Only its
-   editors raise queries, and nobody outside its team sees any of it.
+6. Only the book's author settles a query or marks a stet, except that the editor who raised a query
+   may withdraw it. A query is settled once. Only the book's editors raise queries, only they and
+   its author reply, and nobody outside its team sees any of it.
 7. What the service said it saved is still there after a crash.
 8. If I send something with an accept or a reject, the service never says yes while ignoring it.
 9. While a join code is set, nobody gets an account without it.
+10. Wording gets into my text only if I accepted that very offer, even when requests arrive together.
+11. Once I've replied to a query, nobody but me can settle it.
+12. A reply that was taken is never changed or lost.
 
 ## Other rules
 - A manuscript with no queries can be collected at once.
@@ -24,7 +28,8 @@
 - Accepted wording can't be corrected, even by a query that's raised later. An edit that reaches
   across the place of an accepted deletion overlaps that deletion.
 - An edit that overlaps both a stet and an accepted edit is refused as `overlaps_stet`.
-- A query may be raised on a stet span or on accepted wording. It can only be rejected or answered.
+- A query may be raised on a stet span or on accepted wording. It can't be accepted, and its replies
+  can only be notes.
 - Marking a stet doesn't settle the queries on its words. Marking the same span again changes nothing.
 - A suggestion has to differ from the words that it quotes, and a stet can't be empty.
 - There's no sign-in by email, and a password can't be changed or reset.
@@ -34,7 +39,15 @@
 - Someone has one role on a manuscript. The author can't be replaced, removed or given another.
 - An older account whose name is an email address can log in and be an author, but can't be put on
   another's team. Its owner has to sign up under another name for that.
-- A dismissed editor's queries stay, and still have to be settled.
-- Someone who is no longer an editor is refused even if they repeat an earlier request to raise a
-  query under its `idempotency-key`.
-- Queries, answers, manuscripts and accounts can't be withdrawn or deleted.
+- A dismissed editor's queries and replies stay, and the queries still have to be settled. If they're
+  made an editor again, they can withdraw their own again.
+- Someone who is no longer an editor is refused even if they repeat an earlier request to raise,
+  reply to or withdraw a query under its `idempotency-key`.
+- A reply is judged in this order: wording that's the same as the quote, `already_settled`, a
+  conflict, `too_many_replies`. A field that's null counts as left out.
+- The query as raised isn't one of the editors' 20 replies, and a refused reply doesn't count.
+- An offer may repeat an earlier one's wording, and is still a new offer. Whether it would make the
+  text too long is only judged when it's accepted.
+- Any integer but the latest offer's number is a stale `offer`. Null, or anything else, gets 400.
+- Another editor's replies don't stop a query from being withdrawn.
+- Queries, replies, answers, manuscripts and accounts can't be deleted.

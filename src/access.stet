@@ -7,6 +7,7 @@ import ./markup { Markup }
 import ./pages
 import ./spans { Offset, Prose, Span }
 import ./state { Query, Remark, Role, State, Title }
+import ./threads { Thread }
 
 // A member of one manuscript's team. Its Reader is private, so handlers can't read rows themselves.
 pub check Viewer { reader: Reader, pub readonly role: Role }
@@ -30,19 +31,24 @@ pub fn writer_for(state: State, tx: Tx, manuscript: Str) -> Viewer {
   admit(state, tx.user_id, manuscript)
 }
 
+pub fn writer_name(tx: Tx) -> Text {
+  member = tx.members.get(tx.user_id) else panic("accounts are never removed")
+  member.name
+}
+
 // Someone who isn't on the team gets 404, as if the manuscript didn't exist.
 fn admit(state: State, member: Str, manuscript: Str) -> Viewer {
   role = error.found(state.role(manuscript, member))
   Viewer { reader: private_rows.read_as(manuscript), role }
 }
 
-pub type Action = choose_team | raise_query | read_markup | settle_query | mark_stet
+pub type Action = choose_team | raise_query | read_markup | reply | settle_query | mark_stet
 
 table may(role: Role, action: Action) -> Bool {
   :author            | :choose_team or :settle_query or :mark_stet => true
-  :editor            | :raise_query => true
-  :author or :editor | :read_markup => true
-  _                  | _            => false
+  :editor            | :raise_query           => true
+  :author or :editor | :read_markup or :reply => true
+  _                  | _                      => false
 }
 
 pub fn Viewer.permit(self, action: Action) {
@@ -114,6 +120,14 @@ pub fn answer(state: State, viewer: Viewer, number: Int) -> Remark? {
 
   viewer.permit(:read_markup)
   viewer.open(some(try state.answers.get((viewer.manuscript(), number))))
+}
+
+pub fn thread(state: State, viewer: Viewer, number: Int) -> Thread {
+  claim if succeeds { viewer.role is not :typesetter }
+
+  viewer.permit(:read_markup)
+  stored = state.threads.get((viewer.manuscript(), number)) else return Thread()
+  viewer.open(some(stored))
 }
 
 fn Viewer.open<T: Copy + Owned>(self, row: Private<T>?) -> T {

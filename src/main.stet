@@ -18,6 +18,7 @@ import ./manuscripts
 import ./pages
 import ./privacy
 import ./queries
+import ./replies
 import ./settling
 import ./state { database }
 import ./stets
@@ -52,6 +53,7 @@ claim never uses access.Viewer.open except [
   access.markup,
   access.query,
   access.answer,
+  access.thread,
 ]
 
 // Nobody is signed up until their own request has passed the check of the join code.
@@ -76,6 +78,7 @@ fn add_routes(edit router: http.Router<Text>) {
   manuscripts.add_routes(edit router)
   teams.add_routes(edit router)
   queries.add_routes(edit router)
+  replies.add_routes(edit router)
   settling.add_routes(edit router)
   stets.add_routes(edit router)
   router.health("/healthz", () => true)

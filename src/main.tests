@@ -18,11 +18,15 @@ fn set_up_customer(name: Str) -> Customer {
   _ = (book.suggest("three", "3"), book.reject(3), book.ask("four"), book.answer(4, "Yes, {name}."))
   _ = (book.suggest(" by", ", says"), book.suggest("by", "from"), book.accept(5))
   _ = book.stet("two")
+  _ = (book.note(book.author, 2, "Why, {name}?"), book.note(book.editor, 2, "It's odd, {name}."))
   Customer {
     people: [book.author, book.editor, book.typesetter],
     refused: [
       (book.editor, "PUT DELETE /manuscripts/:id/*"),
-      (book.editor, "POST /manuscripts/:id/queries/:number/*"),
+      (
+        book.editor,
+        "POST /manuscripts/:id/queries/:number/* except /manuscripts/:id/queries/:number/replies",
+      ),
       (book.editor, "POST /manuscripts/:id/stets"),
       (book.typesetter, "GET /manuscripts/:id/stets"),
       (book.typesetter, "PUT POST DELETE /manuscripts/:id/*"),
@@ -79,6 +83,7 @@ fn edit_a_book(team: scenes.Book, plot: Str) -> scenarios.Reply {
     book.answer(2, "Yes, {plot}."),
     book.stet(plot),
     book.suggest(plot, "{plot}!"),
+    book.note(book.author, 3, "Why {plot}?"),
     set_role(book.author, book.path, book.typesetter.name, "typesetter"),
   ].all(reply => reply.status() < 300)
   uploaded
@@ -107,7 +112,7 @@ test "while a query is open, nothing that a typesetter is sent depends on the bo
   })
 }
 
-type Write = raise | accept | reject | answer | stet | appoint | dismiss
+type Write = raise | reply | accept | reject | answer | stet | appoint | dismiss
 
 // Sends one write to a book whose first query is open. Sending it again repeats its idempotency
 // key.
@@ -117,6 +122,7 @@ fn send(book: scenes.Book, write: Write) -> scenarios.Reply {
   passage = json.object().put("revision", 0).put("start", 4).put("quote", "two")
   match write {
     :raise => editor.post("{book.path}/queries", passage.put("question", "Why?").finish())
+    :reply => book.note(editor, 1, "Well?")
     :accept => scenes.Book { ..book, author }.accept(1)
     :reject => scenes.Book { ..book, author }.reject(1)
     :answer => scenes.Book { ..book, author }.answer(1, "No.")
@@ -137,8 +143,9 @@ fn queried_book(team: scenes.Book) -> scenes.Book {
 
 // All that the author can see of a book, apart from its id.
 fn contents(book: scenes.Book) -> List<Text> {
-  [book.text()]
-    + ["queries", "stets", "team"].map(part => book.author.get("{book.path}/{part}").body)
+  [book.text()] + ["queries", "queries/1/replies", "stets", "team"].map(
+    part => book.author.get("{book.path}/{part}").body
+  )
 }
 
 test "whatever fails, a write is done whole or not at all, and is kept if it was acknowledged" {

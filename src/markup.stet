@@ -29,6 +29,7 @@ pub type Refusal =
   | wrong_quote
   | too_many_queries
   | too_many_stets
+  | too_many_replies
   | already_settled
   | no_wording
   | overlaps_edit

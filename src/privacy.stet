@@ -1,10 +1,11 @@
 // Proves that while a query is open, what a typesetter is sent doesn't depend on the manuscript's
-// text, queries, answers or stets. Nothing calls this code.
+// text, queries, replies, answers or stets. Nothing calls this code.
 import error
 import server/http { SignedIn }
 import server/saved_state { Tx }
 import ./manuscripts { Manuscript }
 import ./queries { NewQuery, QueriesReply, QueryReply, Wanted }
+import ./replies { NewReply, Replies }
 import ./settling
 import ./state { Remark, State }
 import ./stets { NewStet, Stet, Stets }
@@ -14,8 +15,10 @@ pub type Call =
   | get_manuscript
   | get_queries(Wanted)
   | get_query(Int)
+  | get_replies(Int)
   | get_stets
   | raise(NewQuery)
+  | reply(Int, NewReply)
   | accept(Int)
   | reject(Int)
   | answer(Int, Remark)
@@ -25,6 +28,7 @@ type Outcome =
   | manuscript(Manuscript)
   | queries(QueriesReply)
   | query(QueryReply)
+  | replies(Replies)
   | stets(Stets)
   | stet(Stet)
   | refused(error.Error)
@@ -34,8 +38,10 @@ fn reply_to(edit state: State, caller: SignedIn<Text>, tx: Tx, id: Str, call: Ca
     :get_manuscript => :manuscript(manuscripts.read_one(state, caller, id))
     :get_queries(wanted) => :queries(queries.read_page(state, caller, id, wanted))
     :get_query(number) => :query(queries.read_one(state, caller, id, number))
+    :get_replies(number) => :replies(replies.read_all(state, caller, id, number))
     :get_stets => :stets(stets.read_all(state, caller, id))
     :raise(new) => :query(queries.add(edit state, tx, id, new))
+    :reply(number, new) => :query(replies.add(edit state, tx, id, number, new))
     :accept(number) => :query(settling.accept_wording(edit state, tx, id, number))
     :reject(number) => :query(settling.reject_wording(edit state, tx, id, number))
     :answer(number, remark) => :query(settling.save_answer(edit state, tx, id, number, remark))

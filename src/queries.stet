@@ -93,12 +93,11 @@ pub fn add(edit state: State, tx: Tx, id: Str, new: NewQuery) -> QueryReply {
   }
 
   number = index + 1
-  editor = tx.members.get(tx.user_id) else panic("accounts are never removed")
   query = Query {
     quote: new.quote,
     question: new.question,
     wording: new.wording,
-    raised_by: editor.name,
+    raised_by: access.writer_name(tx),
   }
 
   state.markups.put(id, Private(id, markup))

@@ -8,6 +8,7 @@ pub fn explain(refusal: Refusal) -> error.Error {
     :wrong_quote => error.conflict("The text doesn't have that quote there.", code: "wrong_quote")
     :too_many_queries => error.conflict("There are too many queries.", code: "too_many_queries")
     :too_many_stets => error.conflict("There are too many stets.", code: "too_many_stets")
+    :too_many_replies => error.conflict("There are too many replies.", code: "too_many_replies")
     :already_settled => error.conflict("The query is already settled.", code: "already_settled")
     :no_wording => error.conflict("The query suggests no wording. Answer it.", code: "no_wording")
     :overlaps_edit => error.conflict("The edit overlaps an accepted edit.", code: "overlaps_edit")

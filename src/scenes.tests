@@ -2,6 +2,7 @@
 import json
 import server/scenarios { Reply, TestClient, anonymous, as_user }
 import ./main
+import ./replies { Replies }
 
 pub fn with_server(scene: fn()) { scenarios.run(main.main, scene) }
 
@@ -78,6 +79,20 @@ pub fn Book.answer(self, number: Int, answer: Str) -> Reply {
   @author.post("{@path}/queries/{number}/answer", json.object().put("answer", answer).finish())
 }
 
+pub fn Book.reply(self, sender: TestClient, number: Int, body: Str) -> Reply {
+  sender.post("{@path}/queries/{number}/replies", body)
+}
+
+pub fn Book.note(self, sender: TestClient, number: Int, note: Str) -> Reply {
+  @reply(sender, number, json.object().put("note", note).finish())
+}
+
+// Returns each entry's number, sender, note and wording.
+pub fn Book.entries(self, number: Int) -> List<(Int, Text, Text?, Text?)> {
+  listed = json.decode<Replies>(@author.get("{@path}/queries/{number}/replies").body)
+  listed.replies.map(entry => (entry.number, entry.by, entry.note, entry.wording))
+}
+
 pub fn Book.collect(self) -> Reply { @typesetter.get(@path) }
 
 pub fn Book.stet(self, quote: Str) -> Reply {
@@ -89,4 +104,19 @@ pub fn dark_night() -> Book {
   book = new_book("It was a dark night.")
   expect book.suggest("dark", "stormy").status() == 201
   book
+}
+
+// A book on which ed has suggested a misspelt "stromy" for "dark", and asked about "Tuesday". This
+// also returns its second editor, flo.
+pub fn tuesday() -> (Book, TestClient) {
+  (book, flo) = (new_book("It was a dark night. She left on Tuesday."), sign_up("flo"))
+  expect set_role(book.author, book.path, "flo", "editor").status() == 204
+  for query in [
+    `{"revision":0,"start":9,"quote":"dark","question":"Stronger?","wording":"stromy"}`,
+    `{"revision":0,"start":33,"quote":"Tuesday","question":"Which day?"}`,
+  ] {
+    expect book.editor.post("{book.path}/queries", query).status() == 201
+  }
+
+  (book, flo)
 }

@@ -5,6 +5,7 @@ import server/store
 import ./markup { follows_edit, has_conflict, Markup }
 import ./pages { Pages, stored_text }
 import ./spans { has_quote, reads, same_words }
+import ./threads { Thread }
 
 pub const max_manuscripts_per_author = 200
 
@@ -38,6 +39,8 @@ pub type State {
   // By manuscript and number.
   pub queries: store.Table<(Text, Int), Private<Query>> = store.Table(),
   pub answers: store.Table<(Text, Int), Private<Remark>> = store.Table(),
+  // A query has no row here until it has a reply.
+  pub threads: store.Table<(Text, Int), Private<Thread>> = store.Table(),
   // By manuscript and member.
   pub seats: store.Table<(Text, Text), Seat, store.InMemory, SeatIndexes> = store.Table(),
 }
@@ -55,7 +58,7 @@ pub State is saved_state.Stored {
 
   fn rules(before: State, after: State, edit tx: Tx) {
     // A new table won't compile until it's listed here.
-    State { titles, pages, markups, queries, answers, seats } = after
+    State { titles, pages, markups, queries, answers, threads, seats } = after
 
     titles_are_fixed = titles.all_old_rows(before.titles, _ => false)
     kept_titles_are_fixed = tx.keeps_rule("a title never changes", titles_are_fixed)
@@ -92,6 +95,25 @@ pub State is saved_state.Stored {
     kept_author_answers =
       tx.keeps_rule("only the author answers a query, and the answer never changes", author_answers)
     proved require kept_author_answers
+
+    replies_are_kept = threads.all_changes(before.threads, ((id, _), was, now) => {
+      compare_threads(id, was, now, keeps_replies)
+    })
+
+    kept_replies_are_kept = tx.keeps_rule("a reply is never changed or lost", replies_are_kept)
+    proved require kept_replies_are_kept
+
+    team_replies = threads.all_changes(before.threads, ((id, number), was, now) => {
+      role = before.role(id, tx.user_id)
+      is_open(before, id, number)
+        and compare_threads(id, was, now, (earlier, later) => adds_only_for(role, earlier, later))
+    })
+
+    kept_team_replies = tx.keeps_rule(
+      "the author and editors reply for their own side, to open queries",
+      team_replies,
+    )
+    proved require kept_team_replies
 
     settled_once = markups.all_changes(before.markups, (id, was, now) => {
       compare_markups(id, was, now, keeps_settlements)
@@ -163,6 +185,37 @@ fn compare_markups(
   reader = private_rows.read_as(id)
   after = now?.read(reader) else return false
   rule(was?.read(reader) else Markup(), after)
+}
+
+// The same for one query's row in `threads`.
+fn compare_threads(
+  id: Str,
+  was: Private<Thread>?,
+  now: Private<Thread>?,
+  rule: fn(Thread, Thread) -> Bool,
+) -> Bool {
+  reader = private_rows.read_as(id)
+  after = now?.read(reader) else return false
+  rule(was?.read(reader) else Thread(), after)
+}
+
+fn keeps_replies(before: Thread, after: Thread) -> Bool {
+  before.replies.size <= after.replies.size
+    and every index, reply in before.replies { after.replies[index] == reply }
+}
+
+fn adds_only_for(role: Role?, before: Thread, after: Thread) -> Bool {
+  every index, reply in after.replies {
+    index < before.replies.size or match reply.side {
+      :author => role == :author
+      :editor => role == :editor
+    }
+  }
+}
+
+fn is_open(state: State, id: Str, number: Int) -> Bool {
+  markup = state.markups.get(id)?.read(private_rows.read_as(id)) else return false
+  1 <= number <= markup.marks.size and markup.marks[number - 1].status is :open
 }
 
 fn keeps_settlements(before: Markup, after: Markup) -> Bool {

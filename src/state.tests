@@ -12,6 +12,7 @@ fn broken_by(user_id: Str, make_edit: fn(edit State)) -> Text? {
   put_query(edit before, 1, "1")
   put_markup(edit before, [:open, :rejected])
   put_answer(edit before, 1, "Yes.")
+  put_thread(edit before, 1, [(:editor, "Well?")])
   var after = copy before, tx = saved_state.fake_tx(user_id, Moment.epoch())
   make_edit(edit after)
   saved_state.run_rules(before, after, edit tx)
@@ -66,6 +67,37 @@ test "only the author answers a query, and the answer never changes" {
   expect broken_by("ann", state => put_answer(edit state, 2, "No.")) is none
   expect broken_by("ed", state => put_answer(edit state, 2, "No.")) == rule
   expect broken_by("ann", state => put_answer(edit state, 1, "No.")) == rule
+}
+
+fn put_thread(edit state: State, number: Int, replies: [(threads.Side, Remark)]) {
+  var thread = Thread()
+  for (side, note) in replies {
+    thread.add(threads.Entry { by: side.name, side, note }) catch _ { panic("there's room") }
+  }
+
+  state.threads.put(("m", number), Private("m", thread))
+}
+
+fn add_reply(edit state: State, side: threads.Side) {
+  put_thread(edit state, 1, [(:editor, "Well?"), (side, "Hm.")])
+}
+
+test "a reply is never changed or lost" {
+  rule = "a reply is never changed or lost"
+  expect broken_by("ed", state => put_thread(edit state, 1, [(:editor, "Hm.")])) == rule
+  expect broken_by("ann", state => put_thread(edit state, 1, [(:author, "Well?")])) == rule
+  expect broken_by("ann", state => put_thread(edit state, 1, [])) == rule
+  expect broken_by("ann", state => state.threads.remove(("m", 1))) == rule
+}
+
+test "the author and editors reply for their own side, to open queries" {
+  rule = "the author and editors reply for their own side, to open queries"
+  expect broken_by("ann", state => add_reply(edit state, :author)) is none
+  expect broken_by("ed", state => add_reply(edit state, :editor)) is none
+  expect broken_by("ann", state => add_reply(edit state, :editor)) == rule
+  expect broken_by("ed", state => add_reply(edit state, :author)) == rule
+  expect broken_by("bo", state => add_reply(edit state, :editor)) == rule
+  expect broken_by("ed", state => put_thread(edit state, each(2, 3), [(:editor, "Hm.")])) == rule
 }
 
 // Returns a markup with one query on "one" for each status, and a stet on one letter at each

@@ -1,0 +1,28 @@
+// The replies to one query. The query as it was raised is entry 0, and its replies count on from 1.
+import server/store
+import ./markup { Refusal }
+import ./state { Remark }
+
+const max_replies_per_side = 20
+
+// A book's editors are all on one side.
+pub type Side = author | editor
+
+// `by` is a name. The side is saved too, since an editor may leave the team.
+pub data Entry { by: Text, side: Side, note: Remark }
+
+// Replies are shared, so that reading a long thread doesn't copy its words.
+pub type Thread { pub readonly replies: List<Frozen<Entry>> = [] }
+
+pub Thread is store.Row
+pub Thread is Equal
+
+pub fn Thread.new() -> Thread { Thread {} }
+
+pub fn Thread.add(edit self, take reply: Entry) {
+  if @replies.count(earlier => earlier.side == reply.side) >= max_replies_per_side {
+    fail Refusal.too_many_replies
+  }
+
+  @replies.push(Frozen.of(reply))
+}

@@ -1,5 +1,5 @@
-// The input of a write that needs nothing but its path. The library ignores whatever a handler
-// doesn't ask for, so without this a client would be told yes while its words were thrown away.
+// The inputs of writes that may come with no body. The library ignores whatever a handler doesn't
+// ask for, so without these a client would be told yes while its words were thrown away.
 import error
 import json { Json }
 import server/http
@@ -13,14 +13,34 @@ pub NothingSent is http.Input {
   source = :body
 
   fn read(request: http.Request, _name: Str) -> NothingSent {
-    sent = request.any_sent()
-    if not sent.body().is_empty() { _ = sent.json_strict<NoFields>() }
-    if first_query_name(request.target()) is some(name) {
-      fail error.with_field(error.bad_request("isn't a known field", code: "unknown_name"), name)
-    }
-
+    _ = only_body<NoFields>(request)
     NothingSent {}
   }
+}
+
+// The offer that an author is accepting or rejecting. If they name none, it's the query as raised.
+pub type NamedOffer { pub number: Int }
+
+data OfferField { offer: Int = 0 }
+OfferField is Json
+
+pub NamedOffer is http.Input {
+  source = :body
+
+  fn read(request: http.Request, _name: Str) -> NamedOffer {
+    NamedOffer { number: (only_body<OfferField>(request) else OfferField {}).offer }
+  }
+}
+
+// Returns the body, or none if it's empty, and refuses a query string.
+fn only_body<T: Json + Owned>(request: http.Request) -> T? {
+  sent = request.any_sent()
+  body: T? = if sent.body().is_empty() { none } else { some(sent.json_strict<T>()) }
+  if first_query_name(request.target()) is some(name) {
+    fail error.with_field(error.bad_request("isn't a known field", code: "unknown_name"), name)
+  }
+
+  body
 }
 
 fn first_query_name(target: Str) -> Text? {

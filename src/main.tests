@@ -19,6 +19,8 @@ fn set_up_customer(name: Str) -> Customer {
   _ = (book.suggest(" by", ", says"), book.suggest("by", "from"), book.accept(5))
   _ = book.stet("two")
   _ = (book.note(book.author, 2, "Why, {name}?"), book.note(book.editor, 2, "It's odd, {name}."))
+  _ = book.offer(book.editor, 1, "One for {name}")
+  _ = (book.suggest("four", "4"), book.offer(book.author, 7, "IV"), book.accept_offer(7, 1))
   Customer {
     people: [book.author, book.editor, book.typesetter],
     refused: [
@@ -71,7 +73,7 @@ test "nobody outside the team can tell that a manuscript exists" {
   })
 }
 
-// Makes a book whose every word depends on `plot`, with each kind of query and one still open.
+// Makes a book whose every word depends on `plot`, with each kind of query and two still open.
 fn edit_a_book(team: scenes.Book, plot: Str) -> scenarios.Reply {
   uploaded = scenes.upload(team.author, "{plot} one two three")
   book = scenes.Book { ..team, path: "/manuscripts/{uploaded.text_at("id")}" }
@@ -84,6 +86,8 @@ fn edit_a_book(team: scenes.Book, plot: Str) -> scenarios.Reply {
     book.stet(plot),
     book.suggest(plot, "{plot}!"),
     book.note(book.author, 3, "Why {plot}?"),
+    book.ask("three"),
+    book.offer(book.editor, 4, "3 {plot}"),
     set_role(book.author, book.path, book.typesetter.name, "typesetter"),
   ].all(reply => reply.status() < 300)
   uploaded
@@ -106,6 +110,7 @@ test "while a query is open, nothing that a typesetter is sent depends on the bo
     guess = json.object().put("revision", 1).put("start", 0).put("quote", "butler")
     _ = team.typesetter.post("{path}/stets", (copy guess).finish())
     _ = team.typesetter.post("{path}/queries", guess.put("question", "Who?").finish())
+    _ = team.typesetter.post("{path}/queries/3/replies", `{"wording":"butler"}`)
 
     // The test can't make up this request by itself.
     _ = team.typesetter.post("{path}/queries/3/reject", "")
@@ -122,7 +127,7 @@ fn send(book: scenes.Book, write: Write) -> scenarios.Reply {
   passage = json.object().put("revision", 0).put("start", 4).put("quote", "two")
   match write {
     :raise => editor.post("{book.path}/queries", passage.put("question", "Why?").finish())
-    :reply => book.note(editor, 1, "Well?")
+    :reply => book.offer(editor, 1, "uno")
     :accept => scenes.Book { ..book, author }.accept(1)
     :reject => scenes.Book { ..book, author }.reject(1)
     :answer => scenes.Book { ..book, author }.answer(1, "No.")

@@ -32,6 +32,7 @@ pub type Refusal =
   | too_many_replies
   | already_settled
   | no_wording
+  | stale_offer
   | overlaps_edit
   | overlaps_stet
   | too_long
@@ -75,6 +76,21 @@ pub fn Markup.mark_stet(edit self, span: Span) {
   @stets.push(span)
 }
 
+pub fn Markup.check_open(self, index: Int) {
+  require 0 <= index < @marks.size
+
+  if @marks[index].status is not :open { fail Refusal.already_settled }
+}
+
+// Fails if no wording could ever be accepted for this query.
+pub fn Markup.check_conflicts(self, index: Int) {
+  require 0 <= index < @marks.size
+
+  target = @marks[index]
+  if @stets.any(stet => stet.overlaps(target.span)) { fail Refusal.overlaps_stet }
+  if @overlaps_edit(target) { fail Refusal.overlaps_edit }
+}
+
 // Settles a query without changing the text.
 pub fn Markup.close(edit self, index: Int, status: Status) {
   require 0 <= index < @marks.size, status is :rejected | :answered
@@ -83,7 +99,7 @@ pub fn Markup.close(edit self, index: Int, status: Status) {
     @marks[i] == if succeeds and i == index { Mark { ..mark, status } } else { mark }
   }
 
-  if @marks[index].status is not :open { fail Refusal.already_settled }
+  @check_open(index)
   @marks[index].status = status
 }
 
@@ -133,11 +149,9 @@ pub fn Markup.accept(edit self, edit text: Prose, index: Int, wording: Prose) {
       or was.size - (edited.end - edited.start) + wording.size > 4_000_000)
   claim if fails { identical(self, old self) and text == was }
 
-  target = copy @marks[index]
-  replaced = target.span
-  if target.status is not :open { fail Refusal.already_settled }
-  if @stets.any(stet => stet.overlaps(replaced)) { fail Refusal.overlaps_stet }
-  if @overlaps_edit(target) { fail Refusal.overlaps_edit }
+  @check_open(index)
+  @check_conflicts(index)
+  replaced = copy @marks[index].span
   if text.size - (replaced.end - replaced.start) + wording.size > max_text_size {
     fail Refusal.too_long
   }

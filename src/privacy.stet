@@ -19,8 +19,8 @@ pub type Call =
   | get_stets
   | raise(NewQuery)
   | reply(Int, NewReply)
-  | accept(Int)
-  | reject(Int)
+  | accept(Int, Int)
+  | reject(Int, Int)
   | answer(Int, Remark)
   | mark_stet(NewStet)
 
@@ -42,8 +42,8 @@ fn reply_to(edit state: State, caller: SignedIn<Text>, tx: Tx, id: Str, call: Ca
     :get_stets => :stets(stets.read_all(state, caller, id))
     :raise(new) => :query(queries.add(edit state, tx, id, new))
     :reply(number, new) => :query(replies.add(edit state, tx, id, number, new))
-    :accept(number) => :query(settling.accept_wording(edit state, tx, id, number))
-    :reject(number) => :query(settling.reject_wording(edit state, tx, id, number))
+    :accept(number, offer) => :query(settling.accept_wording(edit state, tx, id, number, offer))
+    :reject(number, offer) => :query(settling.reject_wording(edit state, tx, id, number, offer))
     :answer(number, remark) => :query(settling.save_answer(edit state, tx, id, number, remark))
     :mark_stet(new) => :stet(stets.add(edit state, tx, id, new))
   }

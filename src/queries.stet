@@ -17,7 +17,7 @@ pub fn add_routes(edit router: http.Router<Text>) {
 }
 
 // `start` and `end` are where the query stands in the latest `revision` of the text, and
-// `quote` is what it was raised on.
+// `quote` is what it was raised on. `wording` is the latest offer's, and `offer` is its number.
 pub data QueryReply {
   number: Int,
   status: Status,
@@ -27,6 +27,7 @@ pub data QueryReply {
   quote: Text,
   question: Text,
   wording: Text?,
+  offer: Int?,
   raised_by: Text,
   answer: Text?,
 }
@@ -36,6 +37,7 @@ pub QueryReply is Json { writes_null = true }
 pub fn describe(state: State, viewer: Viewer, markup: Markup, number: Int) -> QueryReply {
   query = access.query(state, viewer, number)
   mark = markup.marks[number - 1]
+  offer = access.thread(state, viewer, number).latest_offer(query)
   QueryReply {
     number,
     status: mark.status,
@@ -44,7 +46,8 @@ pub fn describe(state: State, viewer: Viewer, markup: Markup, number: Int) -> Qu
     end: mark.span.end,
     quote: query.quote,
     question: query.question,
-    wording: query.wording,
+    wording: offer?.wording,
+    offer: offer?.number,
     raised_by: query.raised_by,
     answer: access.answer(state, viewer, number),
   }

@@ -17,6 +17,7 @@ test "an editor raises a query, which the author can read" {
       quote: "two",
       question: "Better?",
       wording: "2",
+      offer: 0,
       raised_by: "ed",
       answer: none,
     }

@@ -1,4 +1,5 @@
 // The routes by which an author and the editors talk a query over.
+import error
 import json { Json }
 import server/http { Created, Reply, Request, Response, SignedIn }
 import server/private_rows { Private }
@@ -7,7 +8,7 @@ import server/verbs { Verbs }
 import ./access
 import ./queries { QueryReply }
 import ./refusals
-import ./state { database, Remark, State }
+import ./state { database, Remark, State, Words }
 import ./threads { Entry, Side }
 
 pub fn add_routes(edit router: http.Router<Text>) {
@@ -15,7 +16,8 @@ pub fn add_routes(edit router: http.Router<Text>) {
   router.read("GET /manuscripts/:id/queries/:number/replies", list)
 }
 
-pub data NewReply is Json { note: Remark }
+pub data NewReply is Json { note: Remark?, wording: Words? }
+  where note is not none or wording is not none, "a reply needs a note or wording"
 
 fn reply(
   caller: SignedIn<Text>,
@@ -34,12 +36,17 @@ fn reply(
 pub fn add(edit state: State, tx: Tx, id: Str, number: Int, new: NewReply) -> QueryReply {
   viewer = access.writer_for(state, tx, id)
   markup = access.markup(state, viewer, :reply)
-  _ = access.query(state, viewer, number)  // This fails if there's no such query.
-  if markup.marks[number - 1].status is not :open { fail refusals.explain(:already_settled) }
+  if new.wording == access.query(state, viewer, number).quote {
+    fail error.bad_request("the wording must differ from the quote")
+  }
 
   side: Side = if viewer.role is :author { :author } else { :editor }
   var thread = access.thread(state, viewer, number)
-  thread.add(Entry { by: access.writer_name(tx), side, note: new.note }) catch e {
+  {
+    markup.check_open(number - 1)
+    if new.wording is not none { markup.check_conflicts(number - 1) }
+    thread.add(Entry { by: access.writer_name(tx), side, note: new.note, wording: new.wording })
+  } catch e {
     fail refusals.explain(e)
   }
 
@@ -64,7 +71,12 @@ pub fn read_all(state: State, caller: SignedIn<Text>, id: Str, number: Int) -> R
     ShownEntry { number: 0, by: query.raised_by, note: query.question, wording: query.wording },
   ]
   for index, entry in access.thread(state, viewer, number).replies {
-    shown.push(ShownEntry { number: index + 1, by: entry.by, note: entry.note, wording: none })
+    shown.push(ShownEntry {
+      number: index + 1,
+      by: entry.by,
+      note: entry.note,
+      wording: entry.wording,
+    })
   }
 
   Replies { replies: shown }

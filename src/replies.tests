@@ -45,13 +45,22 @@ test "only the author and the editors send or read replies, on a query that exis
 test "a reply has to say something, within the limits" {
   with_server(() => {
     (book, _) = tuesday()
-    for body in ["", `{}`, `{"note":null}`, `{"note":" "}`, `{"text":"Hm."}`] {
+    for body in [
+      "",
+      `{}`,
+      `{"note":null}`,
+      `{"note":" "}`,
+      `{"wording":"dark"}`,
+      `{"text":"Hm."}`,
+    ] {
       expect book.reply(book.editor, 1, body).status() == 400
     }
 
     expect book.note(book.editor, 1, "a".repeat(4_001)).status() == 400
+    expect book.offer(book.editor, 1, "a".repeat(10_001)).status() == 400
     expect book.entries(1).size == 1
     expect book.note(book.editor, 1, "a".repeat(4_000)).status() == 201
+    expect book.offer(book.editor, 1, "a".repeat(10_000)).status() == 201
   })
 }
 

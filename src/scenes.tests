@@ -75,6 +75,14 @@ pub fn Book.reject(self, number: Int) -> Reply {
   @author.post("{@path}/queries/{number}/reject", "")
 }
 
+pub fn Book.accept_offer(self, number: Int, offer: Int) -> Reply {
+  @author.post("{@path}/queries/{number}/accept", json.object().put("offer", offer).finish())
+}
+
+pub fn Book.reject_offer(self, number: Int, offer: Int) -> Reply {
+  @author.post("{@path}/queries/{number}/reject", json.object().put("offer", offer).finish())
+}
+
 pub fn Book.answer(self, number: Int, answer: Str) -> Reply {
   @author.post("{@path}/queries/{number}/answer", json.object().put("answer", answer).finish())
 }
@@ -85,6 +93,10 @@ pub fn Book.reply(self, sender: TestClient, number: Int, body: Str) -> Reply {
 
 pub fn Book.note(self, sender: TestClient, number: Int, note: Str) -> Reply {
   @reply(sender, number, json.object().put("note", note).finish())
+}
+
+pub fn Book.offer(self, sender: TestClient, number: Int, wording: Str) -> Reply {
+  @reply(sender, number, json.object().put("wording", wording).finish())
 }
 
 // Returns each entry's number, sender, note and wording.

@@ -5,14 +5,14 @@ import server/http { Request, Response, SignedIn }
 import server/private_rows { Private }
 import server/saved_state { Tx }
 import server/verbs { Verbs }
-import ./access
-import ./inputs { NothingSent }
-import ./markup { has_conflict, Status }
+import ./access { Viewer }
+import ./inputs { NamedOffer }
+import ./markup { has_conflict, Markup, Status }
 import ./pages { stored_text }
 import ./queries { QueryReply }
 import ./refusals
 import ./spans { Prose }
-import ./state { database, Remark, State }
+import ./state { database, Remark, State, Words }
 
 pub fn add_routes(edit router: http.Router<Text>) {
   router.write("POST /manuscripts/:id/queries/:number/accept", accept)
@@ -25,18 +25,18 @@ fn accept(
   request: Request,
   id: Str,
   number: Int,
-  _: NothingSent,
+  offer: NamedOffer,
 ) -> Response {
   database.write(request, caller, (state, tx) => {
-    http.json_of(200, accept_wording(edit state, tx, id, number))
+    http.json_of(200, accept_wording(edit state, tx, id, number, offer.number))
   })
 }
 
-pub fn accept_wording(edit state: State, tx: Tx, id: Str, number: Int) -> QueryReply {
+pub fn accept_wording(edit state: State, tx: Tx, id: Str, number: Int, offer: Int) -> QueryReply {
   viewer = access.writer_for(state, tx, id)
   var markup = access.markup(state, viewer, :settle_query)
   var text: Prose = access.text(state, viewer)
-  wording = access.query(state, viewer, number).wording else fail refusals.explain(:no_wording)
+  wording = offered_wording(state, viewer, markup, number, offer)
   replaced = copy markup.marks[number - 1].span
   markup.accept(edit text, number - 1, wording) catch e { fail refusals.explain(e) }
   access.save_edited_text(edit state, viewer, text, replaced, wording.size)
@@ -47,7 +47,7 @@ pub fn accept_wording(edit state: State, tx: Tx, id: Str, number: Int) -> QueryR
 // Nothing calls this. It holds the claims of `accept_wording`, because with claims of its own the
 // prover stops reading that function's body, which the proofs of `State.rules` need. Those rules
 // say what an accepted edit does to the text and the spans.
-pub fn accepts_when_it_should(edit state: State, tx: Tx, id: Str, number: Int) {
+pub fn accepts_when_it_should(edit state: State, tx: Tx, id: Str, number: Int, offer: Int) {
   // The author can accept any wording that has no conflict and fits. A refusal changes nothing.
   claim succeeds
     == (may_settle(old state, tx.user_id, id, number)
@@ -60,7 +60,7 @@ pub fn accepts_when_it_should(edit state: State, tx: Tx, id: Str, number: Int) {
   claim if succeeds { settles_just(old state, state, id, number, :accepted) }
   claim if fails { identical(state, old state) }
 
-  _ = accept_wording(edit state, tx, id, number)
+  _ = accept_wording(edit state, tx, id, number, offer)
 }
 
 fn reject(
@@ -68,14 +68,14 @@ fn reject(
   request: Request,
   id: Str,
   number: Int,
-  _: NothingSent,
+  offer: NamedOffer,
 ) -> Response {
   database.write(request, caller, (state, tx) => {
-    http.json_of(200, reject_wording(edit state, tx, id, number))
+    http.json_of(200, reject_wording(edit state, tx, id, number, offer.number))
   })
 }
 
-pub fn reject_wording(edit state: State, tx: Tx, id: Str, number: Int) -> QueryReply {
+pub fn reject_wording(edit state: State, tx: Tx, id: Str, number: Int, offer: Int) -> QueryReply {
   claim succeeds
     == (may_settle(old state, tx.user_id, id, number)
       and (old state).query(id, number)?.wording is not none)
@@ -83,11 +83,21 @@ pub fn reject_wording(edit state: State, tx: Tx, id: Str, number: Int) -> QueryR
 
   viewer = access.writer_for(state, tx, id)
   var markup = access.markup(state, viewer, :settle_query)
-  query = access.query(state, viewer, number)
-  if query.wording is none { fail refusals.explain(:no_wording) }
+  _ = offered_wording(state, viewer, markup, number, offer)
   markup.close(number - 1, :rejected) catch e { fail refusals.explain(e) }
   state.markups.put(id, Private(id, markup))
   queries.describe(state, viewer, markup, number)
+}
+
+// Returns the wording of `offer`, if that's the latest on an open query. So an author never settles
+// an offer that came in after they last looked.
+fn offered_wording(state: State, viewer: Viewer, markup: Markup, number: Int, offer: Int) -> Words {
+  query = access.query(state, viewer, number)
+  latest =
+    access.thread(state, viewer, number).latest_offer(query) else fail refusals.explain(:no_wording)
+  markup.check_open(number - 1) catch e { fail refusals.explain(e) }
+  if latest.number != offer { fail refusals.explain(:stale_offer) }
+  latest.wording
 }
 
 data Answer is Json { answer: Remark }

@@ -177,7 +177,7 @@ test "a reject that brings a reason is refused, and its query stays open" {
   })
 }
 
-test "the only body that an accept takes is an empty object" {
+test "an accept takes an empty object, but no body of another type" {
   with_server(() => {
     book = dark_night()
     path = "{book.path}/queries/1/accept"

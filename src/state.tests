@@ -72,7 +72,9 @@ test "only the author answers a query, and the answer never changes" {
 fn put_thread(edit state: State, number: Int, replies: [(threads.Side, Remark)]) {
   var thread = Thread()
   for (side, note) in replies {
-    thread.add(threads.Entry { by: side.name, side, note }) catch _ { panic("there's room") }
+    thread.add(threads.Entry { by: side.name, side, note, wording: none }) catch _ {
+      panic("there's room")
+    }
   }
 
   state.threads.put(("m", number), Private("m", thread))

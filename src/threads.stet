@@ -1,7 +1,7 @@
 // The replies to one query. The query as it was raised is entry 0, and its replies count on from 1.
 import server/store
 import ./markup { Refusal }
-import ./state { Remark }
+import ./state { Query, Remark, Words }
 
 const max_replies_per_side = 20
 
@@ -9,7 +9,7 @@ const max_replies_per_side = 20
 pub type Side = author | editor
 
 // `by` is a name. The side is saved too, since an editor may leave the team.
-pub data Entry { by: Text, side: Side, note: Remark }
+pub data Entry { by: Text, side: Side, note: Remark?, wording: Words? }
 
 // Replies are shared, so that reading a long thread doesn't copy its words.
 pub type Thread { pub readonly replies: List<Frozen<Entry>> = [] }
@@ -25,4 +25,13 @@ pub fn Thread.add(edit self, take reply: Entry) {
   }
 
   @replies.push(Frozen.of(reply))
+}
+
+// An entry that has wording, and that entry's number.
+pub data Offer { number: Int, wording: Words }
+
+pub fn Thread.latest_offer(self, query: Query) -> Offer? {
+  index = @replies.find_last_where(reply => reply.wording is not none)
+    else return Offer { number: 0, wording: try query.wording }
+  Offer { number: index + 1, wording: try @replies[index].wording }
 }

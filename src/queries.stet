@@ -9,6 +9,7 @@ import ./markup { Markup, Status }
 import ./refusals
 import ./spans { Offset }
 import ./state { database, Query, Remark, State, Words }
+import ./threads { Side }
 
 pub fn add_routes(edit router: http.Router<Text>) {
   router.write("POST /manuscripts/:id/queries", raise)
@@ -21,6 +22,7 @@ pub fn add_routes(edit router: http.Router<Text>) {
 pub data QueryReply {
   number: Int,
   status: Status,
+  waiting_for: Side?,
   revision: Int,
   start: Int,
   end: Int,
@@ -41,6 +43,7 @@ pub fn describe(state: State, viewer: Viewer, markup: Markup, number: Int) -> Qu
   QueryReply {
     number,
     status: mark.status,
+    waiting_for: waiting_for(state, viewer, markup, number),
     revision: markup.revision,
     start: mark.span.start,
     end: mark.span.end,
@@ -51,6 +54,11 @@ pub fn describe(state: State, viewer: Viewer, markup: Markup, number: Int) -> Qu
     raised_by: query.raised_by,
     answer: access.answer(state, viewer, number),
   }
+}
+
+fn waiting_for(state: State, viewer: Viewer, markup: Markup, number: Int) -> Side? {
+  if markup.marks[number - 1].status is not :open { return none }
+  access.thread(state, viewer, number).waiting_for()
 }
 
 pub data NewQuery is Json {
@@ -109,7 +117,13 @@ pub fn add(edit state: State, tx: Tx, id: Str, new: NewQuery) -> QueryReply {
 }
 
 pub type PageSize = Int where 1 <= it <= 200
-pub data Wanted is http.Query { status: Status?, from: Text = "", limit: PageSize = 50 }
+
+pub data Wanted is http.Query {
+  status: Status?,
+  waiting_for: Side?,
+  from: Text = "",
+  limit: PageSize = 50,
+}
 
 pub data QueriesReply { queries: List<QueryReply>, next: Text? }
 QueriesReply is Json { writes_null = true }
@@ -123,6 +137,10 @@ pub fn read_page(state: State, caller: SignedIn<Text>, id: Str, wanted: Wanted) 
   markup = access.markup(state, viewer, :read_markup)
   page = state.queries.all().under(id).page(wanted.from, wanted.limit, ((_, number), _) => {
     if wanted.status is some(status) and markup.marks[number - 1].status != status { return none }
+    if wanted.waiting_for is some(side) and waiting_for(state, viewer, markup, number) != side {
+      return none
+    }
+
     describe(state, viewer, markup, number)
   })
 

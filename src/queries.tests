@@ -11,6 +11,7 @@ test "an editor raises a query, which the author can read" {
     expect json.decode<QueryReply>(book.query(1).body) == QueryReply {
       number: 1,
       status: :open,
+      waiting_for: :author,
       revision: 0,
       start: 10,
       end: 13,
@@ -68,6 +69,38 @@ test "queries are listed in order, in pages" {
     second = book.editor.get("{book.path}/queries?from={first.text_at("next")}")
     expect first.int_at("queries.size") == 9 and first.int_at("queries.8.number") == 9
     expect second.int_at("queries.size") == 2 and second.int_at("queries.1.number") == 11
+  })
+}
+
+test "a query waits for an editor just while its latest entry is the author's" {
+  with_server(() => {
+    (book, flo) = scenes.tuesday()
+    expect [1, 2].all(number => book.query(number).text_at("waiting_for") == "author")
+    expect book.offer(book.author, 2, "Monday").text_at("waiting_for") == "editor"
+    expect book.listed("waiting_for=editor") == [2] and book.listed("waiting_for=author") == [1]
+    expect book.note(book.author, 2, "Or not?").text_at("waiting_for") == "editor"
+    expect book.offer(flo, 2, "Friday").text_at("waiting_for") == "author"
+
+    _ = (book.reject(1), book.note(book.author, 2, "Why?"))
+    expect refusal(book.collect()) == "409 unresolved_queries"
+    expect book.accept_offer(2, 3).json_at("waiting_for") == "null"
+    expect book.listed("waiting_for={each("author", "editor")}").is_empty()
+  })
+}
+
+test "the list takes whose turn it is together with a status and paging" {
+  with_server(() => {
+    book = new_book("one")
+    for _ in 0..7 { _ = book.ask("one") }
+    for number in [2, 3, 5, 6] { _ = book.note(book.author, number, "Why?") }
+    _ = book.answer(3, "Yes.")
+
+    expect book.listed("waiting_for=author&status=open") == [1, 4, 7]
+    expect book.listed("waiting_for=editor&status=answered").is_empty()
+    first = "waiting_for=editor&limit=2"
+    next = book.author.get("{book.path}/queries?{first}").text_at("next")
+    expect book.listed(first) == [2, 5] and book.listed("{first}&from={next}") == [6]
+    expect book.author.get("{book.path}/queries?waiting_for=typesetter").status() == 400
   })
 }
 

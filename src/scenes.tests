@@ -47,6 +47,12 @@ pub fn Book.text(self) -> Text { @author.get(@path).text_at("text") }
 
 pub fn Book.query(self, number: Int) -> Reply { @author.get("{@path}/queries/{number}") }
 
+// Returns the numbers of the queries that are listed for this query string.
+pub fn Book.listed(self, wanted: Str) -> List<Int> {
+  page = @author.get("{@path}/queries?{wanted}")
+  List.filled_by(page.int_at("queries.size"), i => page.int_at("queries.{i}.number"))
+}
+
 // The fields that point at the first `quote` in the text as it is now.
 fn Book.passage(self, quote: Str) -> json.Writer {
   manuscript = @author.get(@path)

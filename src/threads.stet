@@ -35,3 +35,8 @@ pub fn Thread.latest_offer(self, query: Query) -> Offer? {
     else return Offer { number: 0, wording: try query.wording }
   Offer { number: index + 1, wording: try @replies[index].wording }
 }
+
+// Whose turn it is, while the query is open.
+pub fn Thread.waiting_for(self) -> Side {
+  if @replies.last()?.side == :author { :editor } else { :author }
+}

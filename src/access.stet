@@ -42,18 +42,32 @@ fn admit(state: State, member: Str, manuscript: Str) -> Viewer {
   Viewer { reader: private_rows.read_as(manuscript), role }
 }
 
-pub type Action = choose_team | raise_query | read_markup | reply | settle_query | mark_stet
+pub type Action =
+  | choose_team
+  | raise_query
+  | withdraw_query
+  | read_markup
+  | reply
+  | settle_query
+  | mark_stet
 
 table may(role: Role, action: Action) -> Bool {
   :author            | :choose_team or :settle_query or :mark_stet => true
-  :editor            | :raise_query           => true
-  :author or :editor | :read_markup or :reply => true
-  _                  | _                      => false
+  :editor            | :raise_query or :withdraw_query => true
+  :author or :editor | :read_markup or :reply          => true
+  _                  | _                               => false
 }
 
 pub fn Viewer.permit(self, action: Action) {
   if not may(@role, action) {
     fail error.forbidden("Your role can't do that.", code: "wrong_role")
+  }
+}
+
+// A query knows its editor only by name. That's enough while no account can be renamed or removed.
+pub fn permit_only_raiser(tx: Tx, query: Query) {
+  if writer_name(tx) != query.raised_by {
+    fail error.forbidden("Another editor raised that query.", code: "wrong_role")
   }
 }
 

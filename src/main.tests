@@ -21,14 +21,14 @@ fn set_up_customer(name: Str) -> Customer {
   _ = (book.note(book.author, 2, "Why, {name}?"), book.note(book.editor, 2, "It's odd, {name}."))
   _ = book.offer(book.editor, 1, "One for {name}")
   _ = (book.suggest("four", "4"), book.offer(book.author, 7, "IV"), book.accept_offer(7, 1))
+  _ = (book.ask("one"), book.withdraw(book.editor, 8))
+  query = "/manuscripts/:id/queries/:number"
   Customer {
     people: [book.author, book.editor, book.typesetter],
     refused: [
       (book.editor, "PUT DELETE /manuscripts/:id/*"),
-      (
-        book.editor,
-        "POST /manuscripts/:id/queries/:number/* except /manuscripts/:id/queries/:number/replies",
-      ),
+      (book.author, "POST {query}/withdraw"),
+      (book.editor, "POST {query}/* except {query}/replies {query}/withdraw"),
       (book.editor, "POST /manuscripts/:id/stets"),
       (book.typesetter, "GET /manuscripts/:id/stets"),
       (book.typesetter, "PUT POST DELETE /manuscripts/:id/*"),
@@ -114,10 +114,11 @@ test "while a query is open, nothing that a typesetter is sent depends on the bo
 
     // The test can't make up this request by itself.
     _ = team.typesetter.post("{path}/queries/3/reject", "")
+    _ = team.typesetter.post("{path}/queries/4/withdraw", "")
   })
 }
 
-type Write = raise | reply | accept | reject | answer | stet | appoint | dismiss
+type Write = raise | reply | accept | reject | answer | withdraw | stet | appoint | dismiss
 
 // Sends one write to a book whose first query is open. Sending it again repeats its idempotency
 // key.
@@ -131,6 +132,7 @@ fn send(book: scenes.Book, write: Write) -> scenarios.Reply {
     :accept => scenes.Book { ..book, author }.accept(1)
     :reject => scenes.Book { ..book, author }.reject(1)
     :answer => scenes.Book { ..book, author }.answer(1, "No.")
+    :withdraw => book.withdraw(editor, 1)
     :stet => author.post("{book.path}/stets", passage.finish())
     :appoint => set_role(author, book.path, book.typesetter.name, "editor")
     :dismiss => author.delete("{book.path}/team/{book.editor.name}")

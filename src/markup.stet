@@ -6,7 +6,7 @@ import ./spans { has_quote, keeps_place, max_text_size, Prose, reads, same_words
 pub const max_queries = 10_000
 pub const max_stets = 10_000
 
-pub type Status = open | accepted | rejected | answered
+pub type Status = open | accepted | rejected | answered | withdrawn
 
 // A query's place in the text as it is now. For an accepted query, that's its wording.
 //
@@ -33,6 +33,7 @@ pub type Refusal =
   | already_settled
   | no_wording
   | stale_offer
+  | author_replied
   | overlaps_edit
   | overlaps_stet
   | too_long
@@ -93,7 +94,7 @@ pub fn Markup.check_conflicts(self, index: Int) {
 
 // Settles a query without changing the text.
 pub fn Markup.close(edit self, index: Int, status: Status) {
-  require 0 <= index < @marks.size, status is :rejected | :answered
+  require 0 <= index < @marks.size, status is :rejected | :answered | :withdrawn
   claim succeeds == ((old @marks)[index].status is :open)
   claim every i, mark in old @marks {
     @marks[i] == if succeeds and i == index { Mark { ..mark, status } } else { mark }

@@ -179,6 +179,7 @@ test "a dismissed editor's offer, sent twice under one key, can still be accepte
 
     _ = book.author.delete("{book.path}/team/ed")
     expect book.offer(retrying, 1, "stormy").status() == 404
+    expect book.withdraw(book.editor, 1).status() == 404
     expect book.accept_offer(1, 1).status() == 200
     expect book.text() == "It was a stormy night. She left on Tuesday."
   })

@@ -22,6 +22,7 @@ pub type Call =
   | accept(Int, Int)
   | reject(Int, Int)
   | answer(Int, Remark)
+  | withdraw(Int)
   | mark_stet(NewStet)
 
 type Outcome =
@@ -45,6 +46,7 @@ fn reply_to(edit state: State, caller: SignedIn<Text>, tx: Tx, id: Str, call: Ca
     :accept(number, offer) => :query(settling.accept_wording(edit state, tx, id, number, offer))
     :reject(number, offer) => :query(settling.reject_wording(edit state, tx, id, number, offer))
     :answer(number, remark) => :query(settling.save_answer(edit state, tx, id, number, remark))
+    :withdraw(number) => :query(settling.withdraw_query(edit state, tx, id, number))
     :mark_stet(new) => :stet(stets.add(edit state, tx, id, new))
   }
 }

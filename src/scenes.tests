@@ -93,6 +93,10 @@ pub fn Book.answer(self, number: Int, answer: Str) -> Reply {
   @author.post("{@path}/queries/{number}/answer", json.object().put("answer", answer).finish())
 }
 
+pub fn Book.withdraw(self, sender: TestClient, number: Int) -> Reply {
+  sender.post("{@path}/queries/{number}/withdraw", "")
+}
+
 pub fn Book.reply(self, sender: TestClient, number: Int, body: Str) -> Reply {
   sender.post("{@path}/queries/{number}/replies", body)
 }

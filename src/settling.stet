@@ -1,12 +1,13 @@
-// The routes by which an author settles queries. Each checks and acts in one change, and the store
-// makes changes one after another, so requests that arrive together can't both pass a check.
+// The routes by which an author settles queries, and an editor withdraws one. Each checks and acts
+// in one change, and the store makes changes one after another, so requests that arrive together
+// can't both pass a check.
 import json { Json }
 import server/http { Request, Response, SignedIn }
 import server/private_rows { Private }
 import server/saved_state { Tx }
 import server/verbs { Verbs }
 import ./access { Viewer }
-import ./inputs { NamedOffer }
+import ./inputs { NamedOffer, NothingSent }
 import ./markup { has_conflict, Markup, Status }
 import ./pages { stored_text }
 import ./queries { QueryReply }
@@ -18,6 +19,7 @@ pub fn add_routes(edit router: http.Router<Text>) {
   router.write("POST /manuscripts/:id/queries/:number/accept", accept)
   router.write("POST /manuscripts/:id/queries/:number/reject", reject)
   router.write("POST /manuscripts/:id/queries/:number/answer", answer)
+  router.write("POST /manuscripts/:id/queries/:number/withdraw", withdraw)
 }
 
 fn accept(
@@ -123,6 +125,33 @@ pub fn save_answer(edit state: State, tx: Tx, id: Str, number: Int, remark: Rema
   markup.close(number - 1, :answered) catch e { fail refusals.explain(e) }
   state.markups.put(id, Private(id, markup))
   state.answers.insert((id, number), Private(id, remark))
+  queries.describe(state, viewer, markup, number)
+}
+
+fn withdraw(
+  caller: SignedIn<Text>,
+  request: Request,
+  id: Str,
+  number: Int,
+  _: NothingSent,
+) -> Response {
+  // A repeated request doesn't run the change, and its stored response quotes the text.
+  access.viewer_for(database.state(), caller, id).permit(:withdraw_query)
+  database.write(request, caller, (state, tx) => {
+    http.json_of(200, withdraw_query(edit state, tx, id, number))
+  })
+}
+
+pub fn withdraw_query(edit state: State, tx: Tx, id: Str, number: Int) -> QueryReply {
+  viewer = access.writer_for(state, tx, id)
+  var markup = access.markup(state, viewer, :withdraw_query)
+  access.permit_only_raiser(tx, access.query(state, viewer, number))
+  markup.close(number - 1, :withdrawn) catch e { fail refusals.explain(e) }
+  if access.thread(state, viewer, number).author_has_replied() {
+    fail refusals.explain(:author_replied)
+  }
+
+  state.markups.put(id, Private(id, markup))
   queries.describe(state, viewer, markup, number)
 }
 

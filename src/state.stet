@@ -2,7 +2,7 @@
 import server/private_rows { Private }
 import server/saved_state { Tx }
 import server/store
-import ./markup { follows_edit, has_conflict, Markup }
+import ./markup { follows_edit, has_conflict, Markup, Status }
 import ./pages { Pages, stored_text }
 import ./spans { has_quote, reads, same_words }
 import ./threads { Thread }
@@ -124,12 +124,33 @@ pub State is saved_state.Stored {
     proved require kept_settled_once
 
     author_settles = markups.all_changes(before.markups, (id, was, now) => {
-      before.role(id, tx.user_id) == :author or compare_markups(id, was, now, settles_nothing)
+      before.role(id, tx.user_id) == :author or compare_markups(id, was, now, at_most_withdraws)
     })
 
     kept_author_settles =
-      tx.keeps_rule("only the author settles a query or marks a stet", author_settles)
+      tx.keeps_rule("only the author accepts, rejects, answers or marks a stet", author_settles)
     proved require kept_author_settles
+
+    name = tx.members.get(tx.user_id)?.name
+    raiser_withdraws = markups.all_changes(before.markups, (id, was, now) => {
+      is_editor = before.role(id, tx.user_id) == :editor
+      all_settlements(id, was, now, (number, status) => {
+        status is not :withdrawn or (is_editor and is_raised_by(before, id, number, name))
+      })
+    })
+
+    kept_raiser_withdraws =
+      tx.keeps_rule("only the editor who raised a query withdraws it", raiser_withdraws)
+    proved require kept_raiser_withdraws
+
+    author_keeps_say = markups.all_changes(before.markups, (id, was, now) => {
+      before.role(id, tx.user_id) == :author
+        or all_settlements(id, was, now, (number, _) => not has_author_reply(after, id, number))
+    })
+
+    kept_author_keeps_say =
+      tx.keeps_rule("once the author has replied, nobody else settles a query", author_keeps_say)
+    proved require kept_author_keeps_say
 
     text_follows_edits = pages.all_changes(before.pages, ((id, _), _, _) => {
       not before.markups.has(id)
@@ -187,7 +208,22 @@ fn compare_markups(
   rule(was?.read(reader) else Markup(), after)
 }
 
-// The same for one query's row in `threads`.
+// Tests the number and the new status of each query that a change to that row settles.
+fn all_settlements(
+  id: Str,
+  was: Private<Markup>?,
+  now: Private<Markup>?,
+  rule: fn(Int, Status) -> Bool,
+) -> Bool {
+  compare_markups(id, was, now, (before, after) => {
+    every index, mark in before.marks {
+      after.marks.get(index)?.status is some(status)
+        and (status == mark.status or rule(index + 1, status))
+    }
+  })
+}
+
+// Tests a change to one query's row in `threads`, as `compare_markups` does.
 fn compare_threads(
   id: Str,
   was: Private<Thread>?,
@@ -218,6 +254,16 @@ fn is_open(state: State, id: Str, number: Int) -> Bool {
   1 <= number <= markup.marks.size and markup.marks[number - 1].status is :open
 }
 
+fn is_raised_by(state: State, id: Str, number: Int, name: Text?) -> Bool {
+  query = state.queries.get((id, number))?.read(private_rows.read_as(id)) else return false
+  name == query.raised_by
+}
+
+fn has_author_reply(state: State, id: Str, number: Int) -> Bool {
+  thread = state.threads.get((id, number))?.read(private_rows.read_as(id)) else return false
+  thread.replies.any(reply => reply.side is :author)
+}
+
 fn keeps_settlements(before: Markup, after: Markup) -> Bool {
   before.stets.size <= after.stets.size
     and before.marks.size <= after.marks.size
@@ -226,9 +272,9 @@ fn keeps_settlements(before: Markup, after: Markup) -> Bool {
     }
 }
 
-fn settles_nothing(before: Markup, after: Markup) -> Bool {
+fn at_most_withdraws(before: Markup, after: Markup) -> Bool {
   after.stets == before.stets and every index, mark in after.marks {
-    mark.status == (before.marks.get(index)?.status else :open)
+    mark.status is :withdrawn or mark.status == (before.marks.get(index)?.status else :open)
   }
 }
 

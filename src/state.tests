@@ -1,6 +1,8 @@
 // These tests break each of `State.rules` on purpose. The routes never do, so nothing else would
 // notice if a rule were weakened. They name the rule, or another that also refuses would hide that.
 
+import server/members
+
 // Returns the first rule that `user_id` would break by making this edit to a State with one
 // manuscript, "m", whose author is Ann and whose editor is Ed.
 fn broken_by(user_id: Str, make_edit: fn(edit State)) -> Text? {
@@ -137,13 +139,44 @@ test "no query or stet is dropped, and a query is settled once" {
   expect broken_by("ann", state => state.markups.remove("m")) == rule
 }
 
-test "only the author settles a query or marks a stet" {
-  rule = "only the author settles a query or marks a stet"
+test "only the author accepts, rejects, answers or marks a stet" {
+  rule = "only the author accepts, rejects, answers or marks a stet"
   expect broken_by("ann", state => put_stets(edit state, [6, 5])) is none
   expect broken_by("ed", state => put_stets(edit state, [6, 5])) == rule
   expect broken_by("ed", state => put_markup(edit state, [:open, :rejected, :open])) is none
   expect broken_by("ed", state => put_markup(edit state, [:answered, :rejected])) == rule
   expect broken_by("ed", state => put_markup(edit state, [:open, :rejected, :rejected])) == rule
+}
+
+// Returns the first rule that the member called `name` would break, in `role`, by withdrawing a
+// query that ed raised, and that has one reply from `side`.
+fn broken_by_withdrawal(name: Str, role: Role, side: threads.Side) -> Text? {
+  var signing_up = saved_state.fake_tx("", Moment.epoch())
+  member = members.add_account(edit signing_up, name, members.no_password(), database)
+  var tx = saved_state.fake_tx(member.id, Moment.epoch())
+  tx.members = signing_up.members
+
+  var before = State {}
+  seat(edit before, "m", member.id, role)
+  put_query(edit before, 1, "1")
+  put_markup(edit before, [:open])
+  put_thread(edit before, 1, [(side, "Hm.")])
+  var after = copy before
+  put_markup(edit after, [:withdrawn])
+  saved_state.run_rules(before, after, edit tx)
+  "{try tx.broken_rule}"
+}
+
+test "only the editor who raised a query withdraws it" {
+  rule = "only the editor who raised a query withdraws it"
+  expect broken_by_withdrawal("ed", :editor, :editor) is none
+  expect broken_by_withdrawal("flo", :editor, :editor) == rule
+  expect broken_by_withdrawal("ed", each(:author, :typesetter), :editor) == rule
+}
+
+test "once the author has replied, nobody else settles a query" {
+  rule = "once the author has replied, nobody else settles a query"
+  expect broken_by_withdrawal("ed", :editor, :author) == rule
 }
 
 fn put_text(edit state: State, text: Text) { state.pages.put(("m", 0), Private("m", text)) }
@@ -158,7 +191,8 @@ fn accept_first_query(edit state: State) {
 test "a text changes only when an edit is accepted" {
   rule = "a text changes only when an edit is accepted"
   expect broken_by("ann", accept_first_query) is none
-  expect broken_by("ed", accept_first_query) == "only the author settles a query or marks a stet"
+  expect broken_by("ed", accept_first_query)
+    == "only the author accepts, rejects, answers or marks a stet"
   expect broken_by("ann", state => put_text(edit state, "1 two")) == rule
   expect broken_by("ann", state => state.pages.remove(("m", 0))) == rule
 }

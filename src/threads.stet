@@ -40,3 +40,5 @@ pub fn Thread.latest_offer(self, query: Query) -> Offer? {
 pub fn Thread.waiting_for(self) -> Side {
   if @replies.last()?.side == :author { :editor } else { :author }
 }
+
+pub fn Thread.author_has_replied(self) -> Bool { @replies.any(reply => reply.side is :author) }

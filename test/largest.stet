@@ -1,4 +1,5 @@
-// Takes the largest manuscript and query through the built server, on real sockets and files.
+// Takes the largest manuscript, query and thread through the built server, on real sockets and
+// files.
 import error
 import exec
 import json { Json }
@@ -9,10 +10,13 @@ import web
 const longest_text = 4_000_000
 const longest_words = 10_000
 const rivals = 20
+const most_replies = 40
 
 data Joined is Json { token: Text }
 data Uploaded is Json { id: Text }
 data Manuscript is Json { text: Text }
+data Entry is Json { note: Text, wording: Text }
+data Thread is Json { replies: List<Entry> }
 
 fn start_server() -> exec.Child {
   program = settings.program("PROGRAM") else panic("PROGRAM isn't set")
@@ -46,6 +50,16 @@ fn passage(start: Int, size: Int) -> json.Writer {
   json.object().put("revision", 0).put("start", start).put("quote", filler(size))
 }
 
+// Gives a query as many replies as it can have, each of the largest size.
+fn fill_thread(author: web.Client, editor: web.Client, path: Url, wording: Str) {
+  reply = json.object().put("note", filler(4_000)).put("wording", wording).finish()
+  for _ in 0..most_replies / 2 {
+    for sender in [editor, author] {
+      check(send(sender, "POST", path, reply) == 201, "a reply was refused")
+    }
+  }
+}
+
 fn main() {
   var server = start_server()
   (author, editor, typesetter) = (join("ann"), join("ed"), join("ty"))
@@ -62,24 +76,38 @@ fn main() {
 
   wording = "\u{2}".repeat(longest_words)
   query = passage(0, longest_words).put("question", filler(4_000)).put("wording", wording).finish()
-  for _ in 0..rivals {
+  offered = "\u{3}".repeat(longest_words)
+  for number in 1..=rivals {
     check(send(editor, "POST", "/manuscripts/{id}/queries", query) == 201, "a query was refused")
+    fill_thread(author, editor, "/manuscripts/{id}/queries/{number}/replies", offered)
   }
 
-  statuses =
-    tasks.map_index(rivals, i => send(author, "POST", "/manuscripts/{id}/queries/{i + 1}/accept"))
+  check(send(editor, "POST", "/manuscripts/{id}/queries", query) == 201, "a query was refused")
+  withdrawal = send(editor, "POST", "/manuscripts/{id}/queries/{rivals + 1}/withdraw")
+  check(withdrawal == 200, "the withdrawal was refused")
+
+  last = json.object().put("offer", most_replies).finish()
+  statuses = tasks.map_index(
+    rivals,
+    i => send(author, "POST", "/manuscripts/{id}/queries/{i + 1}/accept", last),
+  )
   check(statuses.count(status => status == 200) == 1, "not exactly one of the rivals was accepted")
   check(send(typesetter, "GET", "/manuscripts/{id}") == 409, "the typesetter wasn't held back")
   for i, status in statuses {
     if status == 200 { continue }
     check(status == 409, "a rival wasn't refused as a conflict")
-    check(send(author, "POST", "/manuscripts/{id}/queries/{i + 1}/reject") == 200, "it wasn't open")
+    rejection = send(author, "POST", "/manuscripts/{id}/queries/{i + 1}/reject", last)
+    check(rejection == 200, "it wasn't open")
   }
 
   _ = exec.stop(server, :kill, 0s)
   server = start_server()
   response = typesetter.request("/manuscripts/{id}", web.Request { max_body: 7 * longest_text })
   finished = json.decode<Manuscript>(response.body).text
-  check(finished == wording + filler(rest), "the finished text is wrong")
+  check(finished == offered + filler(rest), "the finished text is wrong")
+
+  listed = editor.request("/manuscripts/{id}/queries/1/replies", web.Request { max_body: 4 << 20 })
+  wordings = json.decode<Thread>(listed.body).replies.map(entry => entry.wording)
+  check(wordings == [wording] + List.filled(most_replies, offered), "the thread is wrong")
   check(exec.stop(server, :term, 10s) is :exited(0), "the server didn't stop cleanly")
 }

@@ -90,10 +90,26 @@ pub fn add(edit state: State, tx: Tx, id: Str, new: NewQuery) -> QueryReply {
       and result.number == now.marks.size
       and (old state).markup(id)?.marks.size == result.number - 1
       and now.marks.last() is some(mark)
+      and mark.status is :open
+      and not mark.is_overtaken
       and mark.span.start == new.start
       and mark.span.end == new.start + new.quote.size
       and state.query(id, result.number) is some(saved)
       and (saved.quote, saved.question, saved.wording) == (new.quote, new.question, new.wording)
+  }
+
+  // The queries that were already there keep their places, statuses and offers.
+  claim if succeeds {
+    (old state).markup(id) is some(was)
+      and state.markup(id) is some(now)
+      and (now.revision, now.stets) == (was.revision, was.stets)
+      and (every index, mark in was.marks { now.marks.get(index) == mark })
+      and state.markups.differs_only_at(old state.markups, id)
+  }
+
+  claim every book: Text, earlier: Int {
+    (old state).query(book, earlier) is none
+      or state.wording(book, earlier) == (old state).wording(book, earlier)
   }
 
   viewer = access.writer_for(state, tx, id)
@@ -159,13 +175,28 @@ pub fn read_one(state: State, caller: SignedIn<Text>, id: Str, number: Int) -> Q
   // The reply has the query's own words, and says where it stands in the latest revision.
   claim if succeeds {
     state.query(id, number) is some(saved)
-      and (result.quote, result.wording) == (saved.quote, saved.wording)
+      and (result.quote, result.wording) == (saved.quote, state.wording(id, number))
       and (result.question, result.raised_by) == (saved.question, saved.raised_by)
       and result.answer == state.answer(id, number)
       and state.markup(id) is some(now)
       and result.revision == now.revision
       and now.marks.get(number - 1) is some(mark)
       and (result.status, result.start, result.end) == (mark.status, mark.span.start, mark.span.end)
+  }
+
+  // The number that an author would send back is that of the wording that they were shown.
+  claim if succeeds {
+    if result.offer is some(offer) {
+      result.wording is not none and result.wording == state.offered(id, number, offer)
+    } else {
+      result.wording is none
+    }
+  }
+
+  claim if succeeds {
+    (result.waiting_for is none) == (result.status is not :open)
+      and (result.waiting_for == :editor)
+        == (result.status is :open and state.replies(id, number).last()?.side == :author)
   }
 
   viewer = access.viewer_for(state, caller, id)

@@ -6,6 +6,7 @@ import server/private_rows { Private }
 import server/saved_state { Tx }
 import server/verbs { Verbs }
 import ./access
+import ./markup { has_conflict }
 import ./queries { QueryReply }
 import ./refusals
 import ./state { database, Remark, State, Words }
@@ -34,6 +35,31 @@ fn reply(
 }
 
 pub fn add(edit state: State, tx: Tx, id: Str, number: Int, new: NewReply) -> QueryReply {
+  spec is_author = (old state).role(id, tx.user_id) == :author
+  spec earlier = (old state).replies(id, number)
+
+  // Each side has 20 replies to an open query, and only wording is held up by a conflict.
+  claim succeeds
+    == ((old state).role(id, tx.user_id) is some(:author | :editor)
+      and (old state).query(id, number) is some(query)
+      and (old state).markup(id) is some(was)
+      and was.marks.get(number - 1)?.status == :open
+      and (new.wording is none
+        or (new.wording != query.quote and not has_conflict(was, number - 1)))
+      and earlier.count(entry => (entry.side is :author) == is_author) < 20)
+
+  // The reply is saved as it was sent, as this query's next entry, and nothing else changes.
+  claim if succeeds {
+    state.replies(id, number).size == earlier.size + 1
+      and (every index, entry in earlier { state.replies(id, number)[index] == entry })
+      and state.replies(id, number).last() is some(saved)
+      and (saved.note, saved.wording) == (new.note, new.wording)
+      and tx.members.get(tx.user_id)?.name == saved.by
+      and state.threads.differs_only_at(old state.threads, (id, number))
+  }
+
+  claim identical(state, State { ..old state, threads: state.threads })
+
   viewer = access.writer_for(state, tx, id)
   markup = access.markup(state, viewer, :reply)
   if new.wording == access.query(state, viewer, number).quote {
@@ -65,6 +91,24 @@ fn list(caller: SignedIn<Text>, request: Request, id: Str, number: Int) -> Repli
 }
 
 pub fn read_all(state: State, caller: SignedIn<Text>, id: Str, number: Int) -> Replies {
+  claim succeeds
+    == (state.role(id, caller.id) is some(:author | :editor)
+      and state.query(id, number) is not none)
+
+  // Every entry is shown as it was saved, under the number by which its offer is accepted.
+  claim if succeeds {
+    state.query(id, number) is some(query)
+      and result.replies.size == state.replies(id, number).size + 1
+      and result.replies[0].by == query.raised_by
+      and result.replies[0].note == query.question
+      and (every index, entry in result.replies {
+        entry.number == index and entry.wording == state.offered(id, number, index)
+      })
+      and every index, saved in state.replies(id, number) {
+        result.replies[index + 1].by == saved.by and result.replies[index + 1].note == saved.note
+      }
+  }
+
   viewer = access.viewer_for(state, caller, id)
   query = access.query(state, viewer, number)
   var shown: List<ShownEntry> = [

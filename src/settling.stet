@@ -12,7 +12,7 @@ import ./markup { has_conflict, Markup, Status }
 import ./pages { stored_text }
 import ./queries { QueryReply }
 import ./refusals
-import ./spans { Prose }
+import ./spans { Prose, reads }
 import ./state { database, Remark, State, Words }
 
 pub fn add_routes(edit router: http.Router<Text>) {
@@ -50,10 +50,12 @@ pub fn accept_wording(edit state: State, tx: Tx, id: Str, number: Int, offer: In
 // prover stops reading that function's body, which the proofs of `State.rules` need. Those rules
 // say what an accepted edit does to the text and the spans.
 pub fn accepts_when_it_should(edit state: State, tx: Tx, id: Str, number: Int, offer: Int) {
-  // The author can accept any wording that has no conflict and fits. A refusal changes nothing.
+  // The author can accept the latest offer if it has no conflict and fits. A refusal changes
+  // nothing.
   claim succeeds
     == (may_settle(old state, tx.user_id, id, number)
-      and (old state).query(id, number)?.wording is some(words)
+      and offer == (old state).last_offer(id, number)
+      and (old state).wording(id, number) is some(words)
       and (old state).markup(id) is some(was)
       and not has_conflict(was, number - 1)
       and was.marks.get(number - 1)?.span is some(edited)
@@ -61,6 +63,13 @@ pub fn accepts_when_it_should(edit state: State, tx: Tx, id: Str, number: Int, o
         <= 4_000_000)
   claim if succeeds { settles_just(old state, state, id, number, :accepted) }
   claim if fails { identical(state, old state) }
+
+  // What goes into the text is the wording of the very entry that the author named.
+  claim if succeeds {
+    (old state).offered(id, number, offer) is some(words)
+      and state.markup(id)?.marks.get(number - 1) is some(mark)
+      and reads(stored_text(state.pages, id), mark.span, words.bytes)
+  }
 
   _ = accept_wording(edit state, tx, id, number, offer)
 }
@@ -80,7 +89,8 @@ fn reject(
 pub fn reject_wording(edit state: State, tx: Tx, id: Str, number: Int, offer: Int) -> QueryReply {
   claim succeeds
     == (may_settle(old state, tx.user_id, id, number)
-      and (old state).query(id, number)?.wording is not none)
+      and offer == (old state).last_offer(id, number)
+      and (old state).wording(id, number) is not none)
   claim if succeeds { settles_just(old state, state, id, number, :rejected) }
 
   viewer = access.writer_for(state, tx, id)
@@ -143,6 +153,14 @@ fn withdraw(
 }
 
 pub fn withdraw_query(edit state: State, tx: Tx, id: Str, number: Int) -> QueryReply {
+  claim succeeds
+    == ((old state).role(id, tx.user_id) == :editor
+      and (old state).query(id, number) is some(query)
+      and tx.members.get(tx.user_id)?.name == query.raised_by
+      and (old state).markup(id)?.marks.get(number - 1)?.status == :open
+      and every reply in (old state).replies(id, number) { reply.side is :editor })
+  claim if succeeds { settles_just(old state, state, id, number, :withdrawn) }
+
   viewer = access.writer_for(state, tx, id)
   var markup = access.markup(state, viewer, :withdraw_query)
   access.permit_only_raiser(tx, access.query(state, viewer, number))

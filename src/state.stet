@@ -2,10 +2,10 @@
 import server/private_rows { Private }
 import server/saved_state { Tx }
 import server/store
-import ./markup { follows_edit, has_conflict, Markup, Status }
+import ./markup { follows_edit, has_conflict, Markup }
 import ./pages { Pages, stored_text }
 import ./spans { has_quote, reads, same_words }
-import ./threads { Thread }
+import ./threads { Entry, Thread }
 
 pub const max_manuscripts_per_author = 200
 
@@ -133,10 +133,13 @@ pub State is saved_state.Stored {
 
     name = tx.members.get(tx.user_id)?.name
     raiser_withdraws = markups.all_changes(before.markups, (id, was, now) => {
-      is_editor = before.role(id, tx.user_id) == :editor
-      all_settlements(id, was, now, (number, status) => {
-        status is not :withdrawn or (is_editor and is_raised_by(before, id, number, name))
-      })
+      editor = if before.role(id, tx.user_id) == :editor { name } else { none }
+      compare_markups(
+        id,
+        was,
+        now,
+        (earlier, later) => withdraws_only_own(before, id, editor, earlier, later),
+      )
     })
 
     kept_raiser_withdraws =
@@ -145,7 +148,12 @@ pub State is saved_state.Stored {
 
     author_keeps_say = markups.all_changes(before.markups, (id, was, now) => {
       before.role(id, tx.user_id) == :author
-        or all_settlements(id, was, now, (number, _) => not has_author_reply(after, id, number))
+        or compare_markups(
+          id,
+          was,
+          now,
+          (earlier, later) => settles_none_replied_to(after, id, earlier, later),
+        )
     })
 
     kept_author_keeps_say =
@@ -208,21 +216,6 @@ fn compare_markups(
   rule(was?.read(reader) else Markup(), after)
 }
 
-// Tests the number and the new status of each query that a change to that row settles.
-fn all_settlements(
-  id: Str,
-  was: Private<Markup>?,
-  now: Private<Markup>?,
-  rule: fn(Int, Status) -> Bool,
-) -> Bool {
-  compare_markups(id, was, now, (before, after) => {
-    every index, mark in before.marks {
-      after.marks.get(index)?.status is some(status)
-        and (status == mark.status or rule(index + 1, status))
-    }
-  })
-}
-
 // Tests a change to one query's row in `threads`, as `compare_markups` does.
 fn compare_threads(
   id: Str,
@@ -254,9 +247,23 @@ fn is_open(state: State, id: Str, number: Int) -> Bool {
   1 <= number <= markup.marks.size and markup.marks[number - 1].status is :open
 }
 
+fn withdraws_only_own(state: State, id: Str, editor: Text?, before: Markup, after: Markup) -> Bool {
+  every index, mark in before.marks {
+    mark.status is not :open
+      or after.marks.get(index)?.status != :withdrawn
+      or is_raised_by(state, id, index + 1, editor)
+  }
+}
+
 fn is_raised_by(state: State, id: Str, number: Int, name: Text?) -> Bool {
   query = state.queries.get((id, number))?.read(private_rows.read_as(id)) else return false
   name == query.raised_by
+}
+
+fn settles_none_replied_to(state: State, id: Str, before: Markup, after: Markup) -> Bool {
+  every index, mark in before.marks {
+    after.marks.get(index)?.status == mark.status or not has_author_reply(state, id, index + 1)
+  }
 }
 
 fn has_author_reply(state: State, id: Str, number: Int) -> Bool {
@@ -318,6 +325,48 @@ pub spec fn State.answer(self, id: Str, number: Int) -> Text? {
   @answers.row((id, number))?.read(private_rows.read_as(id))
 }
 
+pub spec fn State.replies(self, id: Str, number: Int) -> [Frozen<Entry>] {
+  thread = @threads.row((id, number))?.read(private_rows.read_as(id)) else return []
+  thread.replies
+}
+
+// The wording of one of a query's entries, if it has such an entry and that's an offer.
+pub spec fn State.offered(self, id: Str, number: Int, entry: Int) -> Text? {
+  if entry == 0 {
+    @query(id, number)?.wording
+  } else {
+    @replies(id, number).get(entry - 1)?.wording
+  }
+}
+
+// The number of a query's last reply that has wording, or else 0.
+pub spec fn State.last_offer(self, id: Str, number: Int) -> Int {
+  last_with_wording(@replies(id, number))
+}
+
+spec fn last_with_wording(replies: [Frozen<Entry>]) -> Int {
+  claim 0 <= result <= replies.size and (result == 0 or replies[result - 1].wording is not none)
+  claim every index in result..replies.size { replies[index].wording is none }
+
+  last = replies.last() else return 0
+  if last.wording is not none {
+    replies.size
+  } else {
+    last_with_wording(replies[..replies.size - 1])
+  }
+}
+
+// What `last_offer` means to a reader: each offer replaces the one before, and a note doesn't.
+pub proof fn no_offer_comes_later(state: State, id: Str, number: Int, entry: Int) {
+  claim if state.offered(id, number, entry) is not none {
+    entry <= state.last_offer(id, number) and state.wording(id, number) is not none
+  }
+}
+
+pub spec fn State.wording(self, id: Str, number: Int) -> Text? {
+  @offered(id, number, @last_offer(id, number))
+}
+
 pub spec fn State.has_open_query(self, id: Str) -> Bool {
   @markup(id) is some(saved) and any mark in saved.marks { mark.status is :open }
 }
@@ -340,7 +389,7 @@ spec fn keeps_protected_words(before: State, after: State, id: Str) -> Bool {
     }
 }
 
-// If a change accepts this query, it saves just what that one edit makes of the text and the
+// If a change accepts this query, it saves just what the latest offer makes of the text and the
 // markup.
 spec fn saves_exact_edit(before: State, after: State, id: Str, index: Int) -> Bool {
   was = before.markup(id) else return true
@@ -348,8 +397,8 @@ spec fn saves_exact_edit(before: State, after: State, id: Str, index: Int) -> Bo
   target = was.marks.get(index) else return true
   if target.status is not :open or now.marks.get(index)?.status != :accepted { return true }
 
-  query = before.query(id, index + 1) else return false
-  wording = query.wording else return false
+  if before.query(id, index + 1) is none { return false }
+  wording = before.wording(id, index + 1) else return false
   (old_text, edited) = (stored_text(before.pages, id), target.span)
   edited.end <= old_text.size
     and stored_text(after.pages, id)
@@ -358,15 +407,15 @@ spec fn saves_exact_edit(before: State, after: State, id: Str, index: Int) -> Bo
     and follows_edit(was, now, index, wording.size)
 }
 
-// An accepted query's span holds its wording. Any other's holds the words that its editor quoted,
-// unless an edit has overtaken it.
+// An accepted query's span holds its latest offer. Any other's holds the words that its editor
+// quoted, unless an edit has overtaken it.
 spec fn State.query_has_its_words(self, id: Str, number: Int) -> Bool {
   stored = @queries.row((id, number)) else return true
   query = stored.read(private_rows.read_as(id)) else return false
   mark = @markup(id)?.marks.get(number - 1) else return false
   text = stored_text(@pages, id)
   if mark.status is :accepted {
-    query.wording is some(wording) and reads(text, mark.span, wording.bytes)
+    @wording(id, number) is some(wording) and reads(text, mark.span, wording.bytes)
   } else {
     mark.is_overtaken or reads(text, mark.span, query.quote.bytes)
   }

@@ -54,9 +54,8 @@ fn passage(start: Int, size: Int) -> json.Writer {
 fn fill_thread(author: web.Client, editor: web.Client, path: Url, wording: Str) {
   reply = json.object().put("note", filler(4_000)).put("wording", wording).finish()
   for _ in 0..most_replies / 2 {
-    for sender in [editor, author] {
-      check(send(sender, "POST", path, reply) == 201, "a reply was refused")
-    }
+    check(send(editor, "POST", path, reply) == 201, "an editor's reply was refused")
+    check(send(author, "POST", path, reply) == 201, "the author's reply was refused")
   }
 }
 

@@ -1,7 +1,7 @@
 # Manuscript Query Settlements
 
-An HTTP service where editors raise queries on a manuscript, its author settles them, and
-typesetters collect the text once none is open.
+An HTTP service where editors raise queries on a manuscript and work out the wording with its author,
+the author settles them, and typesetters collect the text once none is open.
 
 ## Running it
 
@@ -23,14 +23,18 @@ call() { curl -s -X "$2" "127.0.0.1:8080$3" -H "Authorization: Bearer $1" ${4:+-
 join() { curl -s 127.0.0.1:8080/join --json '{"name":"'$1'","password":"a long password"}' | jq -r .token; }
 ann=$(join ann) ed=$(join ed) ty=$(join ty)
 
-book=/manuscripts/$(call $ann POST /manuscripts '{"title":"Night","text":"It was a dark night."}' | jq -r .id)
+book=/manuscripts/$(call $ann POST /manuscripts '{"title":"Night","text":"It was a dark night. She left on Tuesday."}' | jq -r .id)
 call $ann PUT $book/team/ed '{"role":"editor"}'
 call $ann PUT $book/team/ty '{"role":"typesetter"}'
 
 call $ed POST $book/queries '{"revision":0,"start":9,"quote":"dark","question":"Stronger?","wording":"stormy"}'
 call $ty GET $book                      # 409 unresolved_queries
 call $ann POST $book/queries/1/accept
-call $ty GET $book                      # "It was a stormy night."
+
+call $ed POST $book/queries '{"revision":1,"start":35,"quote":"Tuesday","question":"Which day?"}'
+call $ann POST $book/queries/2/replies '{"wording":"Monday"}'   # her own wording, as offer 1
+call $ann POST $book/queries/2/accept '{"offer":1}'
+call $ty GET $book                      # "It was a stormy night. She left on Monday."
 ```
 
 ## Routes
@@ -53,9 +57,12 @@ Whoever uploads a manuscript is its author. Below, `…` is `/manuscripts/ID`.
 | `PUT …/team/NAME` | author | `{role}`, which is `editor` or `typesetter` |
 | `DELETE …/team/NAME` | author | No body |
 | `POST …/queries` | editor | `{revision, start, quote, question}`, and optionally `wording` |
-| `GET …/queries`, `GET …/queries/N` | author, editor | Each query's `status`, its `start` and `end` now, and its `answer`. The list takes `?status=open` |
-| `POST …/queries/N/accept`, `POST …/queries/N/reject` | author | No body. The query must have `wording` |
+| `GET …/queries`, `GET …/queries/N` | author, editor | Each query's `status`, its `start` and `end` now, its latest `offer` and that offer's `wording`, who it's `waiting_for`, and its `answer`. The list takes `?status=` and `?waiting_for=` |
+| `POST …/queries/N/replies` | author, editor | `{note, wording}`, or just one of them. It returns the query, which stays open |
+| `GET …/queries/N/replies` | author, editor | Each entry's `number`, `by`, `note` and `wording`, oldest first. Number 0 is the query as raised |
+| `POST …/queries/N/accept`, `POST …/queries/N/reject` | author | `{offer}`, which has to be the latest. No body, or `{}`, means offer 0 |
 | `POST …/queries/N/answer` | author | `{answer}`. This settles any query, and leaves the text alone |
+| `POST …/queries/N/withdraw` | the editor who raised it | No body. This settles the query, unless the author has ever replied to it |
 | `POST …/stets` | author | `{revision, start, quote}` |
 | `GET …/stets` | author, editor | Each stet's `start` and `end` now |
 
@@ -64,22 +71,30 @@ of up to 200. Send an `idempotency-key` header to make a write to a manuscript s
 
 Where the table says "No body", `{}` will do too. Any other body gets 400 (or 413 past 160,000
 bytes), and so does a query string. A field in either gets `unknown_name`, with its name in `field`.
-To give a reason for turning wording down, answer the query.
+Accept and reject are as strict about anything but `offer` in the body.
+
+**Replies and offers.** Each entry that has wording is an offer, and replaces the one before. Wording
+has to differ from the quote, and is refused if the query has a conflict, though a note is still
+taken. Only accepting changes the text, even if the offer is the author's own: an answer never does.
+A query's `status` is `open`, `accepted`, `rejected`, `answered` or `withdrawn`. While it's open,
+`waiting_for` is `editor` if its latest entry is the author's, and otherwise `author`.
 
 **Spans.** `start` and `end` count bytes of UTF-8, and `end` isn't included. To name a span, send the
 `revision` of the text that you read, where the span starts, and its words as `quote`. An empty
 `quote` is a place to insert, and an empty `wording` deletes. Spans that only touch don't overlap,
 and text that's inserted at a span's edge stays outside it. If an accepted edit overlaps a query,
-the query's span takes in the new wording, and it can then only be rejected or answered.
+the query's span takes in the new wording, and it can then no longer be accepted.
 
 **Refusals** look like `{"error":"overlaps_stet","message":"…"}`, and change nothing. Someone outside
 the team gets 404, and the wrong role 403. The main 409s are `overlaps_edit`, `overlaps_stet`,
-`already_settled`, `no_wording`, `unresolved_queries`, `wrong_quote`, and `stale_revision`, which
-means that an edit was accepted since you read the text.
+`already_settled`, `no_wording`, `author_replied`, `too_many_replies`, `unresolved_queries` and
+`wrong_quote`. `stale_revision` means that an edit was accepted since you read the text, and
+`stale_offer` that the offer you named isn't the latest.
 
 **Limits.** An author has up to 200 manuscripts. Each has up to 4,000,000 bytes of text, 10,000
-queries, 10,000 stets and 100 people. A title takes 1,000 bytes, a question or an answer 4,000, and
-a query's quote or wording 10,000.
+queries, 10,000 stets and 100 people. On each query the author has 20 replies, and the editors 20
+between them. A title takes 1,000 bytes, a question, a note or an answer 4,000, and a quote or
+wording 10,000. Replies are kept in memory too, and one query's can come to 560 KB.
 
 ## What's proved
 The proofs trust the server library's store and sign-in, and cover calls that don't panic. They take
@@ -87,19 +102,24 @@ someone's role to be whatever `State.role` looks up.
 
 **For every route, including any that's added later** (src/state.stet and src/main.stet):
 - A text changes only when an edit is accepted. What's then saved is the old text with that query's
-  wording in place of its span, and the edit overlaps no stet or accepted edit.
+  latest offer in place of its span, and the edit overlaps no stet or accepted edit.
 - Only an accepted edit moves a query or a stet. Each keeps its own place, even if it's empty or the
   same words stand elsewhere: every byte that the edit spares is before it, in it or after it, as it
   was.
 - A query's span holds the words that its editor quoted, until an edit overlaps it or takes its
   place to insert. Nothing else marks it as overtaken, and nothing clears that mark.
-- An accepted query's span holds its wording. Stet words and accepted wording never change.
+- An accepted query's span holds its latest offer. Stet words and accepted wording never change.
 - `revision` goes up by one when an edit is accepted, and never changes otherwise.
-- Only a book's editors raise queries, and each starts open. Only its author settles them, marks
-  stets and chooses the team. A query is settled once, and no query or stet is dropped.
-- A manuscript's title, text, queries and stets are read only for its team, or to check a change.
-  The functions that read them refuse a typesetter the queries, answers and stets, and the text
-  while a query is open.
+- Only a book's editors raise queries, and each starts open. Only its author accepts, rejects or
+  answers them, marks stets and chooses the team. A query is settled once, and no query or stet is
+  dropped.
+- Only the author and the editors reply, each for their own side, and only to an open query. A saved
+  reply is never changed, moved or dropped.
+- Only an editor whose name is the one that a query was raised under withdraws it. Once the author
+  has replied to a query, nobody else settles it.
+- A manuscript's title, text, queries, replies and stets are read only for its team, or to check a
+  change. The functions that read them refuse a typesetter the queries, replies, answers and stets,
+  and the text while a query is open.
 
 The rules that have a name in `State.rules` are also checked at each change. The four at its end are
 only proved, and the last two of those suppose that the saved data began empty and has kept them.
@@ -114,23 +134,31 @@ only proved, and the last two of those suppose that the saved data began empty a
 **For the functions that today's routes call:**
 - An upload's title and text are saved as they were sent. Anyone on the team gets them, with the
   text's revision, except a typesetter while a query is open. One query is shown with its saved
-  quote, question, wording, answer, status and place.
+  quote, question, answer, status and place, its latest offer's number and wording, and whose turn
+  it is. Its entries are shown as they were saved, in order.
 - An editor's query or the author's stet is taken exactly when its revision is the latest, its quote
   is there and the book has room for it. It's saved at the place that was named. Marking a stet
   marks no other words, and settles no query.
-- The author can accept an open query's wording exactly when it fits, overlaps no stet or accepted
-  edit, and hasn't been overtaken. A refusal changes nothing. The author can reject any open query
-  that has wording, and answer any open query. Each settles the query that was named, and no other.
-- While a query is open, a typesetter is refused by each route for the book's text, queries and
-  stets, and the refusal is the same whatever those hold (src/privacy.stet). They can still see the
-  title, the team and how many queries are open. Timing isn't covered.
+- A reply is taken exactly when its query is open, its side has had fewer than 20 there, and any
+  wording differs from the quote and has no conflict. It's saved as it was sent, under the sender's
+  name, and changes nothing else.
+- The author can accept an offer on an open query exactly when it's the latest, fits, overlaps no
+  stet or accepted edit, and hasn't been overtaken. What goes into the text is the wording of the
+  very entry that they named, and a refusal changes nothing.
+- The author can reject an open query exactly when they name its latest offer, and can answer any
+  open query. The editor who raised an open query can withdraw it exactly when the author hasn't
+  replied. Each way of settling settles the query that was named, and no other.
+- While a query is open, a typesetter is refused by each route for the book's text, queries, replies
+  and stets, and the refusal is the same whatever those hold (src/privacy.stet). They can still see
+  the title, the team and how many queries are open. Timing isn't covered.
 
 **Only tested:**
 - That each handler passes its request to the right function and sends back the result, and what the
-  lists of manuscripts, queries, stets and people hold.
+  lists of manuscripts, queries, stets and people hold. That includes reading `offer` from the body.
+- Which refusal a reply, an accept, a reject or a withdrawal gets, when it's refused.
 - That an upload or a change to the team is taken when it should be, and their quotas.
-- That no write to a manuscript or its team ignores what's in its body, and that accept, reject and
-  removing someone from the team refuse a query string.
+- That no write to a manuscript or its team ignores what's in its body, and that accept, reject,
+  withdraw and removing someone from the team refuse a query string.
 - That a short join code stops the service, that no route makes an account without the code, and that
   a refusal is the same for a name that's taken. The code is in no reply, log line or saved data.
 - That whoever can sign up can be put on a team by their name.
@@ -140,4 +168,4 @@ only proved, and the last two of those suppose that the saved data began empty a
   and outlasts crashes and disk faults once it's acknowledged.
 
 Spans and conflicts are also compared with a model that has no offsets, and test/largest.stet takes
-the largest text and query through the built server.
+the largest text, query and thread of replies through the built server.

@@ -100,6 +100,20 @@ test "replies that arrive together are all kept, up to the limit" {
   })
 }
 
+test "offers that arrive together are each told their own number" {
+  with_server(() => {
+    book = scenes.dark_night()
+    (senders, words) = ([book.author, book.editor], ["wild", "wet"])
+    replies = simulate(only: [], () => tasks.map_index(2, i => book.offer(senders[i], 1, words[i])))
+
+    entries = book.entries(1)
+    for i, sent in replies {
+      offer = sent.int_at("offer")
+      expect entries[offer] == (offer, senders[i].name, none, words[i])
+    }
+  })
+}
+
 test "a repeated reply is taken once, and isn't shown to someone who is no longer an editor" {
   with_server(() => {
     (book, _) = tuesday()

@@ -184,10 +184,10 @@ pub fn read_one(state: State, caller: SignedIn<Text>, id: Str, number: Int) -> Q
       and (result.status, result.start, result.end) == (mark.status, mark.span.start, mark.span.end)
   }
 
-  // The number that an author would send back is that of the wording that they were shown.
+  // The number that an author would send back is that of the latest offer.
   claim if succeeds {
     if result.offer is some(offer) {
-      result.wording is not none and result.wording == state.offered(id, number, offer)
+      result.wording is not none and offer == state.last_offer(id, number)
     } else {
       result.wording is none
     }

@@ -1,5 +1,10 @@
 # Notes
 
+## Open question
+- What should become of a query or a stet from an earlier revision, if an edit since then changed
+  its own words or inserted at its very place? The ticket only speaks of edits elsewhere. It still
+  gets `stale_revision`, since it couldn't point at the words that its sender saw (rule 1).
+
 ## Rules that must always hold
 1. My query keeps pointing at the same words, however the passages before it grow or shrink.
 2. Words that I marked stet, and wording that I accepted, are never changed by another edit, even
@@ -17,6 +22,9 @@
 10. Wording gets into my text only if I accepted that very offer, even when requests arrive together.
 11. Once I've replied to a query, nobody but me can settle it.
 12. A reply that was taken is never changed or lost.
+13. An edit that I accept in another part of the book never costs my editor a query, or me a stet,
+    even when the requests arrive together.
+14. Raising a query or marking a stet never changes my text or its revision.
 
 ## Other rules
 - A manuscript with no queries can be collected at once.
@@ -25,6 +33,10 @@
 - A stet can't be lifted. Text may be inserted at its edges, even within a word.
 - Two open suggestions to insert at the same place are rivals, even if it was a deletion that brought
   them together. Once one is accepted the other is refused, and the editor can raise it again.
+- A query or a stet from an earlier revision ends up where it would be if it had been sent then. An
+  edit that only touches its edge counts as elsewhere.
+- A quote is judged against the revision that it names. If it wasn't there, that's `wrong_quote`,
+  even if an edit has since changed that place, or put those very words there.
 - Accepted wording can't be corrected, even by a query that's raised later. An edit that reaches
   across the place of an accepted deletion overlaps that deletion.
 - An edit that overlaps both a stet and an accepted edit is refused as `overlaps_stet`.

@@ -1,6 +1,7 @@
 // Where a manuscript's queries and stets stand in its text, and which queries are open. This is
 // kept apart from the text and the queries' words, so that it's cheap to save after every change.
 import server/store
+import ./history { Edit }
 import ./spans { has_quote, keeps_place, max_text_size, Prose, reads, same_words, share_text, Span }
 
 pub const max_queries = 10_000
@@ -104,8 +105,9 @@ pub fn Markup.close(edit self, index: Int, status: Status) {
   @marks[index].status = status
 }
 
-// Puts `wording` in place of a query's words, and moves every mark and stet to suit.
-pub fn Markup.accept(edit self, edit text: Prose, index: Int, wording: Prose) {
+// Puts `wording` in place of a query's words, and moves every mark and stet to suit. Returns the
+// edit that it made.
+pub fn Markup.accept(edit self, edit text: Prose, index: Int, wording: Prose) -> Edit {
   require 0 <= index < @marks.size
 
   spec edited = (old @marks)[index].span
@@ -157,12 +159,14 @@ pub fn Markup.accept(edit self, edit text: Prose, index: Int, wording: Prose) {
     fail Refusal.too_long
   }
 
+  made = Edit { replaced, removed: text[replaced.start..replaced.end], size: wording.size }
   text.replace_range(replaced.start, replaced.end, wording)
   @marks = @marks.map(mark => mark.after_edit(replaced, wording.size))
   @stets = @stets.map(stet => stet.after_edit(replaced, wording.size))
   span = Span { start: replaced.start, end: replaced.start + wording.size }
   @marks[index] = Mark { span, status: :accepted }
   @revision += 1
+  made
 }
 
 fn Markup.overlaps_edit(self, mark: Mark) -> Bool {

@@ -14,9 +14,19 @@ fn Desk.raise(edit self, start: spans.Offset, end: spans.Offset) -> Int {
   @markup.raise(span(start, end))
 }
 
-fn Desk.accept(edit self, index: Int, wording: Prose) { @markup.accept(edit @text, index, wording) }
+fn Desk.accept(edit self, index: Int, wording: Prose) {
+  _ = @markup.accept(edit @text, index, wording)
+}
 
 fn Desk.words(self, span: Span) -> Str { @text[span.start..span.end] }
+
+test "accepting returns the edit, with the words that it removed" {
+  var desk = Desk { text: "one two three" }
+  (first, second) = (desk.raise(0, 3), desk.raise(4, 7))
+  desk.accept(first, "1")
+  expect desk.markup.accept(edit desk.text, second, "deux")
+    == Edit { replaced: span(2, 5), removed: "two", size: 4 }
+}
 
 test "edits that only touch can all be accepted, in any order" {
   var desk = Desk { text: "one two" }

@@ -119,7 +119,7 @@ fn Pair.accept(edit self, index: Int, wording: Prose) {
   // The route refuses a suggestion to replace nothing with nothing.
   if wording.is_empty() and @model.questions[index].letters.is_empty() { return }
   if @model.accept(index, wording) {
-    @markup.accept(edit @text, index, wording)
+    _ = @markup.accept(edit @text, index, wording)
   } else {
     expect @markup.accept(edit @text, index, wording) fails :already_settled | :overlaps_stet
       | :overlaps_edit

@@ -39,9 +39,9 @@ pub fn accept_wording(edit state: State, tx: Tx, id: Str, number: Int, offer: In
   var markup = access.markup(state, viewer, :settle_query)
   var text: Prose = access.text(state, viewer)
   wording = offered_wording(state, viewer, markup, number, offer)
-  replaced = copy markup.marks[number - 1].span
-  markup.accept(edit text, number - 1, wording) catch e { fail refusals.explain(e) }
-  access.save_edited_text(edit state, viewer, text, replaced, wording.size)
+  made = markup.accept(edit text, number - 1, wording) catch e { fail refusals.explain(e) }
+  access.save_edited_text(edit state, viewer, text, made.replaced, made.size)
+  state.edits.insert((id, markup.revision - 1), Private(id, made))
   state.markups.put(id, Private(id, markup))
   queries.describe(state, viewer, markup, number)
 }

@@ -2,6 +2,7 @@
 import server/private_rows { Private }
 import server/saved_state { Tx }
 import server/store
+import ./history { Edit }
 import ./markup { follows_edit, has_conflict, Markup }
 import ./pages { Pages, stored_text }
 import ./spans { has_quote, reads, same_words }
@@ -41,6 +42,8 @@ pub type State {
   pub answers: store.Table<(Text, Int), Private<Remark>> = store.Table(),
   // A query has no row here until it has a reply.
   pub threads: store.Table<(Text, Int), Private<Thread>> = store.Table(),
+  // By manuscript and the revision that was edited. An older book may lack its first ones.
+  pub edits: store.Table<(Text, Int), Private<Edit>> = store.Table(),
   // By manuscript and member.
   pub seats: store.Table<(Text, Text), Seat, store.InMemory, SeatIndexes> = store.Table(),
 }
@@ -58,7 +61,7 @@ pub State is saved_state.Stored {
 
   fn rules(before: State, after: State, edit tx: Tx) {
     // A new table won't compile until it's listed here.
-    State { titles, pages, markups, queries, answers, threads, seats } = after
+    State { titles, pages, markups, queries, answers, threads, edits, seats } = after
 
     titles_are_fixed = titles.all_old_rows(before.titles, _ => false)
     kept_titles_are_fixed = tx.keeps_rule("a title never changes", titles_are_fixed)
@@ -176,6 +179,20 @@ pub State is saved_state.Stored {
     kept_revision_counts_edits =
       tx.keeps_rule("the revision goes up exactly when an edit is accepted", revision_counts_edits)
     proved require kept_revision_counts_edits
+
+    history_is_kept = edits.all_changes(before.edits, ((id, revision), was, _) => {
+      was is none
+        and compare_markups(
+          id,
+          before.markups.get(id),
+          markups.get(id),
+          (earlier, later) => earlier.revision == revision and later.revision > revision,
+        )
+    })
+
+    kept_history_is_kept =
+      tx.keeps_rule("an edit is recorded as it's accepted, and never changed", history_is_kept)
+    proved require kept_history_is_kept
 
     spans_follow_edits = markups.all_changes(before.markups, (id, was, now) => {
       compare_markups(id, was, now, accepts_an_edit) or compare_markups(id, was, now, moves_nothing)

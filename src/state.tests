@@ -183,7 +183,7 @@ fn put_text(edit state: State, text: Text) { state.pages.put(("m", 0), Private("
 
 fn accept_first_query(edit state: State) {
   var made = markup_with([:open, :rejected]), text: spans.Prose = "one two"
-  made.accept(edit text, 0, "1") catch _ { panic("nothing is in its way") }
+  _ = made.accept(edit text, 0, "1") catch _ { panic("nothing is in its way") }
   state.markups.put("m", Private("m", made))
   put_text(edit state, text)
 }
@@ -197,6 +197,34 @@ test "a text changes only when an edit is accepted" {
   expect broken_by("ann", state => state.pages.remove(("m", 0))) == rule
 }
 
+fn put_edit(edit state: State, revision: Int, size: spans.Offset = 1) {
+  made = Edit { replaced: spans.Span { start: 0, end: 3 }, removed: "one", size }
+  state.edits.put(("m", revision), Private("m", made))
+}
+
+// Returns the first rule that the author would break by accepting an edit to revision 0 and also
+// making `make_edit`, in a State that has a record for each of `recorded`.
+fn broken_by_accepting(recorded: [Int], make_edit: fn(edit State)) -> Text? {
+  var before = State {}
+  seat(edit before, "m", "ann", :author)
+  put_markup(edit before, [:open, :rejected])
+  for revision in recorded { put_edit(edit before, revision) }
+  var after = copy before, tx = saved_state.fake_tx("ann", Moment.epoch())
+  accept_first_query(edit after)
+  make_edit(edit after)
+  saved_state.run_rules(before, after, edit tx)
+  "{try tx.broken_rule}"
+}
+
+test "an edit is recorded as it's accepted, and never changed" {
+  rule = "an edit is recorded as it's accepted, and never changed"
+  expect broken_by_accepting([], state => put_edit(edit state, 0)) is none
+  expect broken_by_accepting([], state => put_edit(edit state, each(-1, 1))) == rule
+  expect broken_by_accepting([0], state => put_edit(edit state, 0, size: 2)) == rule
+  expect broken_by_accepting([0], state => state.edits.remove(("m", 0))) == rule
+  expect broken_by("ann", state => put_edit(edit state, 0)) == rule
+}
+
 // Returns a markup of "one two" with a query on each span, once those at `accepted` have been
 // accepted in turn with the wording "1".
 fn edited(queried: [(spans.Offset, spans.Offset)], accepted: [Int]) -> Markup {
@@ -206,7 +234,7 @@ fn edited(queried: [(spans.Offset, spans.Offset)], accepted: [Int]) -> Markup {
   }
 
   for index in accepted {
-    made.accept(edit text, index, "1") catch _ { panic("nothing is in its way") }
+    _ = made.accept(edit text, index, "1") catch _ { panic("nothing is in its way") }
   }
 
   made

@@ -3,6 +3,7 @@ import error
 import server/http
 import server/private_rows { Private, Reader }
 import server/saved_state { Tx }
+import ./history { Edit }
 import ./markup { Markup }
 import ./pages
 import ./spans { Offset, Prose, Span }
@@ -142,6 +143,15 @@ pub fn thread(state: State, viewer: Viewer, number: Int) -> Thread {
   viewer.permit(:read_markup)
   stored = state.threads.get((viewer.manuscript(), number)) else return Thread()
   viewer.open(some(stored))
+}
+
+// Returns the edit that was made to `revision`, if there's a record of one.
+pub fn edit_to(state: State, viewer: Viewer, revision: Int) -> Edit? {
+  // An edit has the words that it removed.
+  claim if succeeds { viewer.role is not :typesetter }
+
+  viewer.permit(:read_markup)
+  viewer.open(some(try state.edits.get((viewer.manuscript(), revision))))
 }
 
 fn Viewer.open<T: Copy + Owned>(self, row: Private<T>?) -> T {

@@ -54,6 +54,7 @@ claim never uses access.Viewer.open except [
   access.query,
   access.answer,
   access.thread,
+  access.edit_to,
 ]
 
 // Nobody is signed up until their own request has passed the check of the join code.

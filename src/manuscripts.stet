@@ -93,7 +93,7 @@ pub fn read_one(state: State, caller: SignedIn<Text>, id: Str) -> Manuscript {
 
   claim if succeeds { state.title(id) == result.title }
 
-  // Offsets into this text are good for just as long as this revision is the latest.
+  // Offsets into this text are sent back with this revision, so the two have to match.
   claim if succeeds {
     result.text.bytes == stored_text(state.pages, id)
       and state.markup(id)?.revision == result.revision

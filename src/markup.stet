@@ -2,7 +2,7 @@
 // kept apart from the text and the queries' words, so that it's cheap to save after every change.
 import server/store
 import ./history { Edit }
-import ./spans { has_quote, keeps_place, max_text_size, Prose, reads, same_words, share_text, Span }
+import ./spans { keeps_place, max_text_size, Prose, reads, same_words, share_text, Span }
 
 pub const max_queries = 10_000
 pub const max_stets = 10_000
@@ -42,17 +42,6 @@ pub type Refusal =
 pub fn Markup.new() -> Markup { Markup {} }
 
 pub fn Markup.open_count(self) -> Int { @marks.count(mark => mark.status is :open) }
-
-// Returns the span that a client means. Offsets from an earlier revision are refused, since the
-// same quote may now stand there by chance, and an empty one always does.
-pub fn Markup.locate(self, text: Prose, revision: Int, start: spans.Offset, quote: Str) -> Span {
-  claim (fails :stale_revision) == (revision != @revision)
-  claim succeeds == (revision == @revision and has_quote(text.bytes, start, quote.bytes))
-  claim if succeeds { result.start == start and result.end == start + quote.size }
-
-  if revision != @revision { fail Refusal.stale_revision }
-  spans.locate(text, start, quote) else fail Refusal.wrong_quote
-}
 
 // Adds an open query, and returns its index.
 pub fn Markup.raise(edit self, span: Span) -> Int {
@@ -126,7 +115,7 @@ pub fn Markup.accept(edit self, edit text: Prose, index: Int, wording: Prose) ->
 
   claim every i, mark in old @marks { i == index or @marks[i].status == mark.status }
 
-  // The revision goes up, so offsets into the old text are refused from now on.
+  // The revision goes up, so offsets into the old text aren't mistaken for the new one's.
   claim if succeeds { @revision == old @revision + 1 }
 
   // Every query that the edit doesn't overlap points at the same words.

@@ -6,6 +6,7 @@ import server/saved_state { Tx }
 import server/verbs { Verbs }
 import ./access { Viewer }
 import ./markup { Markup, Status }
+import ./passages
 import ./refusals
 import ./spans { Offset }
 import ./state { database, Query, Remark, State, Words }
@@ -114,11 +115,8 @@ pub fn add(edit state: State, tx: Tx, id: Str, new: NewQuery) -> QueryReply {
 
   viewer = access.writer_for(state, tx, id)
   var markup = access.markup(state, viewer, :raise_query)
-  text = access.text(state, viewer)
-  index = markup.raise(markup.locate(text, new.revision, new.start, new.quote)) catch e {
-    fail refusals.explain(e)
-  }
-
+  span = passages.locate(state, viewer, markup, new.revision, new.start, new.quote)
+  index = markup.raise(span) catch e { fail refusals.explain(e) }
   number = index + 1
   query = Query {
     quote: new.quote,

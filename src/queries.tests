@@ -104,12 +104,12 @@ test "the list takes whose turn it is together with a status and paging" {
   })
 }
 
-test "a query on an earlier revision is refused, though its quote happens to match" {
+test "a query on an earlier revision keeps its own words, though others now stand at its offset" {
   with_server(() => {
     book = new_book("so so")
     _ = (book.suggest("", "so "), book.accept(1))
-    stale = `{"revision":0,"start":3,"quote":"so","question":"Cut the last word?"}`
-    expect refusal(book.editor.post("{book.path}/queries", stale)) == "409 stale_revision"
+    late = `{"revision":0,"start":3,"quote":"so","question":"Cut the last word?"}`
+    expect book.editor.post("{book.path}/queries", late).int_at("start") == 6
   })
 }
 
@@ -139,7 +139,7 @@ test "a repeat doesn't show a query's words to someone who is no longer an edito
   })
 }
 
-test "a place to insert that's raised as an earlier edit is accepted moves with it, or is refused" {
+test "a place to insert that's raised as an earlier edit is accepted moves with it" {
   with_server(() => {
     book = new_book("one two three")
     _ = book.suggest("one", "1")
@@ -148,12 +148,8 @@ test "a place to insert that's raised as an earlier edit is accepted moves with 
       tasks.all(() => book.editor.post("{book.path}/queries", comma), () => book.accept(1))
     })
 
-    expect accepted.status() == 200
-    if raised.status() == 201 {
-      expect book.accept(2).status() == 200 and book.text() == "1 two, three"
-    } else {
-      expect refusal(raised) == "409 stale_revision" and book.query(2).status() == 404
-    }
+    expect accepted.status() == 200 and raised.status() == 201
+    expect book.accept(2).status() == 200 and book.text() == "1 two, three"
   })
 }
 

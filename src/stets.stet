@@ -7,6 +7,7 @@ import server/verbs { Verbs }
 import ./access
 import ./manuscripts { whole_book }
 import ./markup { Markup }
+import ./passages
 import ./refusals
 import ./spans { Offset, Prose, Span }
 import ./state { database, State }
@@ -55,11 +56,7 @@ pub fn add(edit state: State, tx: Tx, id: Str, new: NewStet) -> Stet {
 
   viewer = access.writer_for(state, tx, id)
   var markup = access.markup(state, viewer, :mark_stet)
-  text = access.text(state, viewer)
-  span = markup.locate(text, new.revision, new.start, new.quote) catch e {
-    fail refusals.explain(e)
-  }
-
+  span = passages.locate(state, viewer, markup, new.revision, new.start, new.quote)
   markup.mark_stet(span) catch e { fail refusals.explain(e) }
   state.markups.put(id, Private(id, markup))
   describe(span)

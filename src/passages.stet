@@ -1,0 +1,30 @@
+// Finds the words that a query or a stet names, in whichever revision its sender read.
+import ./access { Viewer }
+import ./history { Edit }
+import ./markup { Markup }
+import ./refusals
+import ./spans { Offset, Span }
+import ./state { State }
+
+// Returns their span in the latest text.
+pub fn locate(
+  state: State,
+  viewer: Viewer,
+  markup: Markup,
+  revision: Int,
+  start: Offset,
+  quote: Str,
+) -> Span {
+  edits = edits_between(state, viewer, revision, markup.revision)
+    else fail refusals.explain(:stale_revision)
+  text = access.text(state, viewer)
+  history.locate(text, edits, start, quote) catch e { fail refusals.explain(e) }
+}
+
+// Returns none if the book never had `revision`, or left it before edits were recorded.
+fn edits_between(state: State, viewer: Viewer, revision: Int, latest: Int) -> List<Edit>? {
+  if revision > latest { return none }
+  var edits = List<Edit>()
+  for edited in revision..latest { edits.push(try access.edit_to(state, viewer, edited)) }
+  edits
+}

@@ -104,6 +104,8 @@ test "a revision that the book never had, a miscount and words that were edited 
       (Int.min_value(), 35, "Tuesday", "stale_revision"),
       (0, 34, "Tuesday", "wrong_quote"),
       (0, 35, "Tuesday", "wrong_quote"),
+      (0, 12, "night", "wrong_quote"),
+      (0, 9, "stormy", "wrong_quote"),
       (0, 4_000_000, "Tuesday", "wrong_quote"),
       (0, 9, "dark night", "stale_revision"),
     ] {

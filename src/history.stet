@@ -10,7 +10,11 @@ fn Edit.growth(self) -> Int { @size - (@replaced.end - @replaced.start) }
 // Returns the span in `text` that a client means, who read it before `edits` were made. The quote
 // is followed and never searched for, since the same words may stand elsewhere.
 pub fn locate(text: Prose, edits: [Edit], start: Offset, quote: Str) -> Span {
-  moved = follow(edits, start, quote.size) else fail Refusal.stale_revision
+  moved = follow(edits, start, quote.size) else {
+    if had_quote(text, edits, start, quote) { fail Refusal.stale_revision }
+    fail Refusal.wrong_quote
+  }
+
   at = Offset.of(moved) else fail Refusal.wrong_quote
   spans.locate(text, at, quote) else fail Refusal.wrong_quote
 }
@@ -27,4 +31,38 @@ fn follow(edits: [Edit], start: Offset, size: Size) -> Int? {
   }
 
   at
+}
+
+// Part of a quote, and where it would start in the text that `edits[next]` was made to.
+data Piece { words: Str, start: Int, next: Size }
+
+// Whether the quote was at `start` before `edits` were made. Undoing thousands of them in a whole
+// book would take too long. So each edit that overlaps the quote is compared with that part of it,
+// and the pieces on either side are followed on to the latest text.
+fn had_quote(text: Prose, edits: [Edit], start: Offset, quote: Str) -> Bool {
+  var pieces: List<Piece> = [Piece { words: quote, start, next: 0 }]
+  while pieces.pop() is some(piece) {
+    var words = piece.words, at = piece.start
+    for index in piece.next..edits.size {
+      made = edits[index]
+      (from, to) = (made.replaced.start - at, made.replaced.end - at)
+      if from >= words.size { continue }
+      if to <= 0 {
+        at += made.growth()
+        continue
+      }
+
+      (low, high) = (max(from, 0), min(to, words.size))
+      covered = words.slice(low, high) else return false
+      if made.removed.slice(low - from, high - from) != covered { return false }
+      wording_end = made.replaced.start + made.size
+      pieces.push(Piece { words: words[high..], start: wording_end, next: index + 1 })
+      words = words[..low]
+      at = min(at, made.replaced.start)
+    }
+
+    if text.slice(at, at + words.size) != words { return false }
+  }
+
+  true
 }

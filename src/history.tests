@@ -42,3 +42,15 @@ test "a place that the old text didn't have is a wrong quote, however far out it
   expect draft.find(each(3, 5, 4_000_000), "") fails :wrong_quote
   expect draft.find(4_000_000, "é") fails :wrong_quote
 }
+
+test "a miscount is a wrong quote, even if it runs into words that were edited" {
+  draft = Draft { text: "one twö three" }.edited(4, 8, "2").edited(0, 1, "O")
+  expect draft.find(0, "one twö three") fails :stale_revision
+  expect draft.find(
+    0,
+    each("ine twö three", "one-twö three", "one twä three", "one twö threx"),
+  ) fails :wrong_quote
+  expect draft.find(each(7, 8), "three") fails :wrong_quote
+  expect draft.find(4, "2") fails :wrong_quote
+  expect draft.find(7, "") fails :wrong_quote
+}

@@ -20,5 +20,8 @@ fn locate_in_older_book(revision: Int, start: Offset, quote: Str) -> Span {
 test "an older book can be followed from the revision that it had when recording began" {
   expect locate_in_older_book(2, 4, "three") == Span { start: 4, end: 9 }
   expect locate_in_older_book(1, 6, "three") == Span { start: 4, end: 9 }
-  expect locate_in_older_book(0, each(4, 6, 8), "three") fails error.Error { status: 409, .. }
+  expect locate_in_older_book(0, each(4, 6, 8), "three") fails error.Error {
+    code: "stale_revision",
+    ..,
+  }
 }

@@ -54,3 +54,84 @@ test "a miscount is a wrong quote, even if it runs into words that were edited" 
   expect draft.find(4, "2") fails :wrong_quote
   expect draft.find(7, "") fails :wrong_quote
 }
+
+// A slow model. It keeps every revision whole, and raises a query on every span of each at once,
+// so that it can say what became of one that was sent in time.
+data Archive {
+  text: Prose,
+  markup: markup.Markup = markup.Markup(),
+  edits: List<Edit> = [],
+  copies: List<Prose> = [],
+  prompt: Map<(Int, Int, Int), Int> = Map(),  // a query's index, by its revision, start and end
+}
+
+fn every_span(text: Prose) -> List<Span> {
+  var found = List<Span>()
+  for start in 0..=text.size {
+    for end in start..=text.size {
+      if text.slice(start, end) is not none { found.push(span(start, end)) }
+    }
+  }
+
+  found
+}
+
+fn Archive.keep_copy(edit self) {
+  for each_span in every_span(@text) {
+    @prompt[(@copies.size, each_span.start, each_span.end)] = @markup.raise(each_span)
+  }
+
+  @copies.push(@text)
+}
+
+type Choice = Int where 0 <= it <= 99
+type Wording = Int where 0 <= it <= 3
+
+const wordings: List<Prose> = ["", "a", "è", "ab"]
+
+// Accepts an edit to one of the text's spans, unless that has a conflict.
+fn Archive.revise(edit self, choice: Choice, wording: Wording) {
+  short = every_span(@text).filter(one => one.end - one.start <= 3)
+  index = @markup.raise(short[choice % short.size])
+  made = @markup.accept(edit @text, index, wordings[wording]) catch :overlaps_edit { return }
+  @edits.push(made)
+  @keep_copy()
+}
+
+// Sends every quote of one revision from every start.
+fn Archive.check(self, revision: Int) {
+  (copy_read, since) = (@copies[revision], @edits[revision..])
+  for quoted in every_span(copy_read) {
+    quote = copy_read[quoted.start..quoted.end]
+    for start in 0..=copy_read.size + 1 {
+      if copy_read.slice(start, start + quote.size) != quote {
+        expect locate(@text, since, start, quote) fails :wrong_quote
+        continue
+      }
+
+      mark = @markup.marks[@prompt[(revision, start, start + quote.size)]]
+      if mark.is_overtaken {
+        expect locate(@text, since, start, quote) fails :stale_revision
+      } else {
+        expect locate(@text, since, start, quote) == mark.span
+      }
+    }
+  }
+}
+
+fn compare(steps: [(Choice, Wording)]) {
+  var archive = Archive { text: "aéaab" }
+  archive.keep_copy()
+  for (choice, wording) in steps { archive.revise(choice, wording) }
+  for revision in 0..archive.copies.size { archive.check(revision) }
+}
+
+test "a late query ends up where a prompt one did" (steps: [(Choice, Wording); 6]) {
+  compare(steps)
+}
+
+test "that holds after every two edits" {
+  for code in 0..(20 * 3).pow(2) {
+    compare([(code % 20, code / 20 % 3), (code / 60 % 20, code / 1_200)])
+  }
+}

@@ -179,6 +179,17 @@ test "whatever fails, a write is done whole or not at all, and is kept if it was
   })
 }
 
+test "whatever fails as an edit is accepted, the revision before it can still be queried" {
+  set_time_limit(5m)
+  with_server(() => {
+    book = queried_book(new_book(""))
+    _ = simulate(() => send(book, :accept))
+    scenarios.power_loss()
+    scenarios.start([])
+    expect send(book, :raise).int_at("start") == book.text().find_bytes("two")
+  })
+}
+
 // Sends a body to every route that writes to a manuscript or its team, as the author and as the
 // editor. Each has to refuse it and change nothing.
 fn refusals_of(body: Str) -> List<scenarios.Reply> {

@@ -1,6 +1,6 @@
 // The edits that have been accepted, which lead from each revision of a text to the next.
 import ./markup { Refusal }
-import ./spans { Offset, Prose, Span }
+import ./spans { has_quote, Offset, Prose, Span }
 
 // The words `removed` stood at `replaced`, and gave way to `size` bytes of others.
 pub data Edit { replaced: Span, removed: Prose, size: Offset }
@@ -10,6 +10,12 @@ fn Edit.growth(self) -> Int { @size - (@replaced.end - @replaced.start) }
 // Returns the span in `text` that a client means, who read it before `edits` were made. The quote
 // is followed and never searched for, since the same words may stand elsewhere.
 pub fn locate(text: Prose, edits: [Edit], start: Offset, quote: Str) -> Span {
+  spec place = place_of(text.bytes, edits, start, quote.bytes)
+  claim succeeds == (place is not none)
+  claim if succeeds {
+    place == result.start and result.end == result.start + quote.size
+  }
+
   moved = follow(edits, start, quote.size) else {
     if had_quote(text, edits, start, quote) { fail Refusal.stale_revision }
     fail Refusal.wrong_quote
@@ -22,8 +28,13 @@ pub fn locate(text: Prose, edits: [Edit], start: Offset, quote: Str) -> Span {
 // Returns where the `size` bytes at `start` have moved to, or none if an edit would have overtaken
 // a query on them. They aren't a Span yet, since a miscount may put them past the longest text.
 fn follow(edits: [Edit], start: Offset, size: Size) -> Int? {
+  claim result == followed(edits, start, size)
+
   var at: Int = start
-  for made in edits {
+  for index, made in edits {
+    invariant followed(edits[..index], start, size) == at
+
+    proof stays_lost(edits, index + 1, start, size)
     if at == made.replaced.start and at + size == made.replaced.end { return none }
     if at + size <= made.replaced.start { continue }
     if at < made.replaced.end { return none }
@@ -65,4 +76,60 @@ fn had_quote(text: Prose, edits: [Edit], start: Offset, quote: Str) -> Bool {
   }
 
   true
+}
+
+// The terms that claims use. They don't call the code above.
+
+// Whether an edit leaves the words from `start` to `end` alone, and doesn't take their place.
+pub spec fn is_elsewhere(replaced: Span, start: Int, end: Int) -> Bool {
+  (end <= replaced.start or replaced.end <= start)
+    and not (start == replaced.start and end == replaced.end)
+}
+
+// Where words that started at `start` do once an edit has been made elsewhere.
+pub spec fn shifted(replaced: Span, size: Int, start: Int, end: Int) -> Int {
+  if end <= replaced.start { start } else { replaced.start + size + (start - replaced.end) }
+}
+
+spec fn followed(edits: [Edit], start: Int, size: Int) -> Int? {
+  last = edits.last() else return start
+  at = try followed(edits[..edits.size - 1], start, size)
+  if not is_elsewhere(last.replaced, at, at + size) { return none }
+  shifted(last.replaced, last.size, at, at + size)
+}
+
+// Where `text` has a quote that was read before `edits`, if those were all elsewhere.
+pub spec fn place_of(text: [u8], edits: [Edit], start: Int, quote: [u8]) -> Int? {
+  at = try followed(edits, start, quote.size)
+  if has_quote(text, at, quote) { at } else { none }
+}
+
+proof fn stays_lost(edits: [Edit], count: Int, start: Int, size: Int) {
+  require 0 <= count <= edits.size
+  claim if followed(edits[..count], start, size) is none { followed(edits, start, size) is none }
+
+  if count < edits.size { stays_lost(edits[..edits.size - 1], count, start, size) }
+}
+
+// After one more edit, a quote is found exactly if it was found before and that edit was elsewhere.
+pub proof fn one_more_edit(
+  was: [u8],
+  now: [u8],
+  edits: [Edit],
+  made: Edit,
+  wording: [u8],
+  start: Int,
+  quote: [u8],
+) {
+  require was.is_boundary(made.replaced.start), was.is_boundary(made.replaced.end)
+  require now == was[..made.replaced.start] + wording + was[made.replaced.end..]
+  require made.size == wording.size, has_quote(now, made.replaced.start, wording)
+
+  claim place_of(now, edits + [made], start, quote)
+    == if place_of(was, edits, start, quote) is some(at)
+        and is_elsewhere(made.replaced, at, at + quote.size) {
+          some(shifted(made.replaced, made.size, at, at + quote.size))
+        } else {
+          none
+        }
 }

@@ -2,7 +2,7 @@
 // kept apart from the text and the queries' words, so that it's cheap to save after every change.
 import server/store
 import ./history { Edit }
-import ./spans { keeps_place, max_text_size, Prose, reads, same_words, share_text, Span }
+import ./spans { has_quote, keeps_place, max_text_size, Prose, reads, same_words, share_text, Span }
 
 pub const max_queries = 10_000
 pub const max_stets = 10_000
@@ -105,6 +105,13 @@ pub fn Markup.accept(edit self, edit text: Prose, index: Int, wording: Prose) ->
   // The wording takes the place of the query's words, and the rest of the text is as it was.
   claim if succeeds {
     text.bytes == was.bytes[..edited.start] + wording.bytes + was.bytes[edited.end..]
+  }
+
+  claim if succeeds {
+    (result.replaced, result.size) == (edited, wording.size)
+      and result.removed.size == edited.end - edited.start
+      and has_quote(was.bytes, edited.start, result.removed.bytes)
+      and has_quote(text.bytes, edited.start, wording.bytes)
   }
 
   // The query is accepted and points at its wording. No other query's status changes.

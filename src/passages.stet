@@ -15,6 +15,15 @@ pub fn locate(
   start: Offset,
   quote: Str,
 ) -> Span {
+  spec id = viewer.manuscript()
+  spec place = state.place(id, revision, start, quote)
+  claim if viewer.role is not :typesetter and state.markup(id)?.revision == markup.revision {
+    succeeds == (place is not none)
+      and if succeeds {
+        place == result.start and result.end == result.start + quote.size
+      }
+  }
+
   edits = edits_between(state, viewer, revision, markup.revision)
     else fail refusals.explain(:stale_revision)
   text = access.text(state, viewer)
@@ -23,8 +32,21 @@ pub fn locate(
 
 // Returns none if the book never had `revision`, or left it before edits were recorded.
 fn edits_between(state: State, viewer: Viewer, revision: Int, latest: Int) -> List<Edit>? {
+  spec id = viewer.manuscript()
+  claim if viewer.role is not :typesetter {
+    succeeds
+      and (result is not none) == state.has_edits(id, revision, latest)
+      and if result is some(edits) { edits == state.edits_between(id, revision, latest) }
+  }
+
   if revision > latest { return none }
   var edits = List<Edit>()
-  for edited in revision..latest { edits.push(try access.edit_to(state, viewer, edited)) }
+  for edited in revision..latest {
+    invariant state.has_edits(id, revision, edited)
+    invariant edits == state.edits_between(id, revision, edited)
+
+    edits.push(try access.edit_to(state, viewer, edited))
+  }
+
   edits
 }

@@ -78,14 +78,16 @@ fn raise(caller: SignedIn<Text>, request: Request, id: Str, new: NewQuery) -> Re
 }
 
 pub fn add(edit state: State, tx: Tx, id: Str, new: NewQuery) -> QueryReply {
-  // An editor can always query words that are there, up to the limit, and never an old text.
+  spec place = (old state).place(id, new.revision, new.start, new.quote)
+
+  // An editor can always query words that can be followed to the latest text, up to the limit.
   claim succeeds
     == ((old state).role(id, tx.user_id) == :editor
-      and (old state).has_passage(id, new.revision, new.start, new.quote)
+      and place is not none
       and (old state).markup(id) is some(was)
       and was.marks.size < 10_000)
 
-  // The query is saved at the place that the editor named, with the editor's words.
+  // The query is saved where the named words now stand, with the editor's words.
   claim if succeeds {
     state.markup(id) is some(now)
       and result.number == now.marks.size
@@ -93,8 +95,10 @@ pub fn add(edit state: State, tx: Tx, id: Str, new: NewQuery) -> QueryReply {
       and now.marks.last() is some(mark)
       and mark.status is :open
       and not mark.is_overtaken
-      and mark.span.start == new.start
-      and mark.span.end == new.start + new.quote.size
+      and place == mark.span.start
+      and mark.span.end == mark.span.start + new.quote.size
+      and (result.revision, result.start, result.end)
+        == (now.revision, mark.span.start, mark.span.end)
       and state.query(id, result.number) is some(saved)
       and (saved.quote, saved.question, saved.wording) == (new.quote, new.question, new.wording)
   }
@@ -112,6 +116,9 @@ pub fn add(edit state: State, tx: Tx, id: Str, new: NewQuery) -> QueryReply {
     (old state).query(book, earlier) is none
       or state.wording(book, earlier) == (old state).wording(book, earlier)
   }
+
+  // No text changes. The revision is kept above.
+  claim identical(state, State { ..old state, markups: state.markups, queries: state.queries })
 
   viewer = access.writer_for(state, tx, id)
   var markup = access.markup(state, viewer, :raise_query)

@@ -2,7 +2,7 @@
 import server/private_rows { Private }
 import server/saved_state { Tx }
 import server/store
-import ./history { Edit }
+import ./history { Edit, is_elsewhere, place_of, shifted }
 import ./markup { follows_edit, has_conflict, Markup }
 import ./pages { Pages, stored_text }
 import ./spans { has_quote, reads, same_words }
@@ -388,9 +388,92 @@ pub spec fn State.has_open_query(self, id: Str) -> Bool {
   @markup(id) is some(saved) and any mark in saved.marks { mark.status is :open }
 }
 
-// Whether a client's offsets are into the text as it is now, and that has their quote there.
-pub spec fn State.has_passage(self, id: Str, revision: Int, start: Int, quote: Str) -> Bool {
-  @markup(id)?.revision == revision and has_quote(stored_text(@pages, id), start, quote.bytes)
+pub spec fn State.edit_to(self, id: Str, revision: Int) -> Edit? {
+  @edits.row((id, revision))?.read(private_rows.read_as(id))
+}
+
+// Whether every edit that leads from one revision to another is on record.
+pub spec fn State.has_edits(self, id: Str, from: Int, to: Int) -> Bool {
+  from <= to and every revision in from..to { @edit_to(id, revision) is not none }
+}
+
+pub spec fn State.edits_between(self, id: Str, from: Int, to: Int) -> [Edit] {
+  range_list(from, to).filter_map(revision => @edit_to(id, revision))
+}
+
+// Where the latest text has the words that a client names, if they can be followed there.
+pub spec fn State.place(self, id: Str, revision: Int, start: Int, quote: Str) -> Int? {
+  latest = try @markup(id)?.revision
+  if not @has_edits(id, revision, latest) { return none }
+  place_of(stored_text(@pages, id), @edits_between(id, revision, latest), start, quote.bytes)
+}
+
+// Words that are named in the latest revision are found just where they're said to be.
+pub proof fn latest_words_are_found(state: State, id: Str, revision: Int, start: Int, quote: Str) {
+  require state.markup(id)?.revision == revision
+
+  claim state.place(id, revision, start, quote)
+    == if has_quote(stored_text(state.pages, id), start, quote.bytes) { some(start) } else { none }
+}
+
+// Words that were named in any revision so far are found after an edit exactly when they were found
+// before it and it was elsewhere. They've then moved as a query on them would have.
+pub proof fn edit_elsewhere_costs_nothing(
+  before: State,
+  after: State,
+  id: Str,
+  index: Int,
+  revision: Int,
+  start: Int,
+  quote: Str,
+) {
+  // `State.rules` shows all this of every change that accepts the query at `index`.
+  require before.markup(id) is some(was)
+    and after.markup(id) is some(now)
+    and was.marks.get(index)?.status == :open
+    and now.marks.get(index)?.status == :accepted
+    and now.revision == was.revision + 1
+    and saves_exact_edit(before, after, id, index)
+    and (every earlier in revision..was.revision {
+      after.edit_to(id, earlier) == before.edit_to(id, earlier)
+    })
+    and revision <= was.revision
+
+  claim before.markup(id)?.marks.get(index)?.span is some(edited)
+    and before.wording(id, index + 1) is some(wording)
+    and after.place(id, revision, start, quote)
+      == if before.place(id, revision, start, quote) is some(at)
+          and is_elsewhere(edited, at, at + quote.size) {
+            some(shifted(edited, wording.size, at, at + quote.size))
+          } else {
+            none
+          }
+
+  latest = before.markup(id)?.revision else return
+  wording = before.wording(id, index + 1) else return
+  made = after.edit_to(id, latest) else return
+  since = before.edits_between(id, revision, latest)
+  same_edits(before, after, id, revision, latest)
+  prove after.edits_between(id, revision, latest + 1)
+    == after.edits_between(id, revision, latest) + [made]
+  history.one_more_edit(
+    stored_text(before.pages, id),
+    stored_text(after.pages, id),
+    since,
+    made,
+    wording.bytes,
+    start,
+    quote.bytes,
+  )
+}
+
+proof fn same_edits(a: State, b: State, id: Str, from: Int, to: Int) {
+  require from <= to,
+    every revision in from..to { a.edit_to(id, revision) == b.edit_to(id, revision) }
+  claim a.edits_between(id, from, to) == b.edits_between(id, from, to)
+  decreases to - from
+
+  if from < to { same_edits(a, b, id, from, to - 1) }
 }
 
 // A manuscript's stet words and accepted wording are the same after a change as before it.
@@ -407,7 +490,7 @@ spec fn keeps_protected_words(before: State, after: State, id: Str) -> Bool {
 }
 
 // If a change accepts this query, it saves just what the latest offer makes of the text and the
-// markup.
+// markup, and a true record of that edit.
 spec fn saves_exact_edit(before: State, after: State, id: Str, index: Int) -> Bool {
   was = before.markup(id) else return true
   now = after.markup(id) else return false
@@ -422,6 +505,11 @@ spec fn saves_exact_edit(before: State, after: State, id: Str, index: Int) -> Bo
       == old_text[..edited.start] + wording.bytes + old_text[edited.end..]
     and not has_conflict(was, index)
     and follows_edit(was, now, index, wording.size)
+    and after.edit_to(id, was.revision) is some(made)
+    and (made.replaced, made.size) == (edited, wording.size)
+    and has_quote(old_text, edited.start, made.removed.bytes)
+    and made.removed.size == edited.end - edited.start
+    and has_quote(stored_text(after.pages, id), edited.start, wording.bytes)
 }
 
 // An accepted query's span holds its latest offer. Any other's holds the words that its editor

@@ -29,18 +29,21 @@ fn mark(caller: SignedIn<Text>, request: Request, id: Str, new: NewStet) -> Resp
 }
 
 pub fn add(edit state: State, tx: Tx, id: Str, new: NewStet) -> Stet {
-  spec end = new.start + new.quote.size
+  spec place = (old state).place(id, new.revision, new.start, new.quote)
 
-  // The author can always mark words that are there, up to the limit, and never an old text.
+  // The author can always mark words that can be followed to the latest text, up to the limit.
   claim succeeds
     == ((old state).role(id, tx.user_id) == :author
-      and (old state).has_passage(id, new.revision, new.start, new.quote)
+      and place is some(start)
       and (old state).markup(id) is some(was)
-      and (was.stets.size < 10_000 or is_marked(was, new.start, end)))
+      and (was.stets.size < 10_000 or is_marked(was, start, start + new.quote.size)))
 
-  // The stet is saved at the place that the author named.
+  // The stet is saved where the named words now stand, and the reply says where that is.
   claim if succeeds {
-    state.markup(id) is some(now) and is_marked(now, new.start, end)
+    place == result.start
+      and result.end == result.start + new.quote.size
+      and state.markup(id) is some(now)
+      and is_marked(now, result.start, result.end)
   }
 
   // A stet can't be lifted, so no other words may get one. Nor may it settle a query, since that
@@ -50,8 +53,14 @@ pub fn add(edit state: State, tx: Tx, id: Str, new: NewStet) -> Stet {
       and state.markup(id) is some(now)
       and now.marks == was.marks
       and every stet in now.stets {
-        was.stets.has(stet) or (stet.start == new.start and stet.end == end)
+        was.stets.has(stet) or (stet.start == result.start and stet.end == result.end)
       }
+  }
+
+  // No text or revision changes.
+  claim identical(state, State { ..old state, markups: state.markups })
+  claim every book: Text {
+    state.markup(book)?.revision == (old state).markup(book)?.revision
   }
 
   viewer = access.writer_for(state, tx, id)

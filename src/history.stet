@@ -34,7 +34,6 @@ fn follow(edits: [Edit], start: Offset, size: Size) -> Int? {
   for index, made in edits {
     invariant followed(edits[..index], start, size) == at
 
-    proof stays_lost(edits, index + 1, start, size)
     if at == made.replaced.start and at + size == made.replaced.end { return none }
     if at + size <= made.replaced.start { continue }
     if at < made.replaced.end { return none }
@@ -102,13 +101,6 @@ spec fn followed(edits: [Edit], start: Int, size: Int) -> Int? {
 pub spec fn place_of(text: [u8], edits: [Edit], start: Int, quote: [u8]) -> Int? {
   at = try followed(edits, start, quote.size)
   if has_quote(text, at, quote) { at } else { none }
-}
-
-proof fn stays_lost(edits: [Edit], count: Int, start: Int, size: Int) {
-  require 0 <= count <= edits.size
-  claim if followed(edits[..count], start, size) is none { followed(edits, start, size) is none }
-
-  if count < edits.size { stays_lost(edits[..edits.size - 1], count, start, size) }
 }
 
 // After one more edit, a quote is found exactly if it was found before and that edit was elsewhere.

@@ -7,18 +7,18 @@ import settings
 import tasks
 import web
 
-const longest_text = 4_000_000
-const longest_words = 10_000
+pub const longest_text = 4_000_000
+pub const longest_words = 10_000
 const rivals = 20
 const most_replies = 40
 
 data Joined is Json { token: Text }
-data Uploaded is Json { id: Text }
+pub data Uploaded is Json { id: Text }
 data Manuscript is Json { text: Text }
 data Entry is Json { note: Text, wording: Text }
 data Thread is Json { replies: List<Entry> }
 
-fn start_server() -> exec.Child {
+pub fn start_server() -> exec.Child {
   program = settings.program("PROGRAM") else panic("PROGRAM isn't set")
   options = exec.Start { output: :pipe, error: :inherit, overrides: exec.any_environment() }
   :started(server) = exec.start(program, options) else panic("the server didn't start")
@@ -26,7 +26,7 @@ fn start_server() -> exec.Child {
   server
 }
 
-fn join(name: Str) -> web.Client {
+pub fn join(name: Str) -> web.Client {
   url = settings.url("URL") else panic("URL isn't set")
   var client = web.Client { site: web.site(url) }
   login = json.object().put("name", name).put("password", "a long password").finish()
@@ -34,19 +34,19 @@ fn join(name: Str) -> web.Client {
   client
 }
 
-fn send(client: web.Client, method: Str, path: Url, body: Str = "") -> Int {
+pub fn send(client: web.Client, method: Str, path: Url, body: Str = "") -> Int {
   request = web.Request { method, body: :bytes("application/json", body.bytes) }
   client.send(path, request).status() else panic("the server didn't respond")
 }
 
-fn check(holds: Bool, problem: LogLine) {
+pub fn check(holds: Bool, problem: LogLine) {
   if not holds { fail error.other(problem) }
 }
 
 // JSON takes six bytes for each of these, so they make the largest bodies.
-fn filler(size: Int) -> Text { "\u{1}".repeat(size) }
+pub fn filler(size: Int) -> Text { "\u{1}".repeat(size) }
 
-fn passage(start: Int, size: Int) -> json.Writer {
+pub fn passage(start: Int, size: Int) -> json.Writer {
   json.object().put("revision", 0).put("start", start).put("quote", filler(size))
 }
 
@@ -104,6 +104,9 @@ fn main() {
   response = typesetter.request("/manuscripts/{id}", web.Request { max_body: 7 * longest_text })
   finished = json.decode<Manuscript>(response.body).text
   check(finished == offered + filler(rest), "the finished text is wrong")
+
+  check(send(author, "POST", "/manuscripts/{id}/stets", stet) == 201, "a late stet was refused")
+  check(send(editor, "POST", "/manuscripts/{id}/queries", query) == 409, "a stale query was taken")
 
   listed = editor.request("/manuscripts/{id}/queries/1/replies", web.Request { max_body: 4 << 20 })
   wordings = json.decode<Thread>(listed.body).replies.map(entry => entry.wording)

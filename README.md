@@ -31,7 +31,8 @@ call $ed POST $book/queries '{"revision":0,"start":9,"quote":"dark","question":"
 call $ty GET $book                      # 409 unresolved_queries
 call $ann POST $book/queries/1/accept
 
-call $ed POST $book/queries '{"revision":1,"start":35,"quote":"Tuesday","question":"Which day?"}'
+# ed is still reading revision 0, and the reply says that the word is now at 35.
+call $ed POST $book/queries '{"revision":0,"start":33,"quote":"Tuesday","question":"Which day?"}'
 call $ann POST $book/queries/2/replies '{"wording":"Monday"}'   # her own wording, as offer 1
 call $ann POST $book/queries/2/accept '{"offer":1}'
 call $ty GET $book                      # "It was a stormy night. She left on Monday."
@@ -85,11 +86,18 @@ A query's `status` is `open`, `accepted`, `rejected`, `answered` or `withdrawn`.
 and text that's inserted at a span's edge stays outside it. If an accepted edit overlaps a query,
 the query's span takes in the new wording, and it can then no longer be accepted.
 
+**Working from an earlier copy.** A query or a stet may name any earlier `revision`, with `start` and
+`quote` as they were then. The reply gives its place in the latest text. If that revision didn't have
+the quote at `start`, it gets `wrong_quote`. It only gets `stale_revision` if:
+- An edit that was accepted since then overlaps the quote, or inserted text at the very place that an
+  empty quote names. An edit that only touches its edge does no harm.
+- The revision is negative, or the book hasn't reached it.
+- The revision was already out of date when the service was upgraded to keep a record of edits.
+
 **Refusals** look like `{"error":"overlaps_stet","message":"…"}`, and change nothing. Someone outside
 the team gets 404, and the wrong role 403. The main 409s are `overlaps_edit`, `overlaps_stet`,
-`already_settled`, `no_wording`, `author_replied`, `too_many_replies`, `unresolved_queries` and
-`wrong_quote`. `stale_revision` means that an edit was accepted since you read the text, and
-`stale_offer` that the offer you named isn't the latest.
+`already_settled`, `no_wording`, `author_replied`, `too_many_replies`, `unresolved_queries`,
+`wrong_quote` and `stale_revision`. `stale_offer` means that the offer you named isn't the latest.
 
 **Limits.** An author has up to 200 manuscripts. Each has up to 4,000,000 bytes of text, 10,000
 queries, 10,000 stets and 100 people. On each query the author has 20 replies, and the editors 20
@@ -110,6 +118,9 @@ someone's role to be whatever `State.role` looks up.
   place to insert. Nothing else marks it as overtaken, and nothing clears that mark.
 - An accepted query's span holds its latest offer. Stet words and accepted wording never change.
 - `revision` goes up by one when an edit is accepted, and never changes otherwise.
+- Each accepted edit is recorded as it was made, and that record never changes. Words that were named
+  in any revision so far can be followed past an edit exactly when they could be followed up to it,
+  and it neither overlaps them nor takes their place to insert. They move just as far as it moved them.
 - Only a book's editors raise queries, and each starts open. Only its author accepts, rejects or
   answers them, marks stets and chooses the team. A query is settled once, and no query or stet is
   dropped.
@@ -117,9 +128,9 @@ someone's role to be whatever `State.role` looks up.
   reply is never changed, moved or dropped.
 - Only an editor whose name is the one that a query was raised under withdraws it. Once the author
   has replied to a query, nobody else settles it.
-- A manuscript's title, text, queries, replies and stets are read only for its team, or to check a
-  change. The functions that read them refuse a typesetter the queries, replies, answers and stets,
-  and the text while a query is open.
+- A manuscript's title, text, edits, queries, replies and stets are read only for its team, or to
+  check a change. The functions that read them refuse a typesetter the edits, queries, replies,
+  answers and stets, and the text while a query is open.
 
 The rules that have a name in `State.rules` are also checked at each change. The four at its end are
 only proved, and the last two of those suppose that the saved data began empty and has kept them.
@@ -136,9 +147,10 @@ only proved, and the last two of those suppose that the saved data began empty a
   text's revision, except a typesetter while a query is open. One query is shown with its saved
   quote, question, answer, status and place, its latest offer's number and wording, and whose turn
   it is. Its entries are shown as they were saved, in order.
-- An editor's query or the author's stet is taken exactly when its revision is the latest, its quote
-  is there and the book has room for it. It's saved at the place that was named. Marking a stet
-  marks no other words, and settles no query.
+- An editor's query or the author's stet is taken exactly when its words can be followed to the
+  latest text and the book has room for it. For the latest revision, that's when its quote is at
+  `start`. It's saved where those words now stand, and the reply says where. Neither changes a text
+  or its revision. Marking a stet marks no other words, and settles no query.
 - A reply is taken exactly when its query is open, its side has had fewer than 20 there, and any
   wording differs from the quote and has no conflict. It's saved as it was sent, under the sender's
   name, and changes nothing else.
@@ -155,7 +167,7 @@ only proved, and the last two of those suppose that the saved data began empty a
 **Only tested:**
 - That each handler passes its request to the right function and sends back the result, and what the
   lists of manuscripts, queries, stets and people hold. That includes reading `offer` from the body.
-- Which refusal a reply, an accept, a reject or a withdrawal gets, when it's refused.
+- Which refusal a query, a stet, a reply, an accept, a reject or a withdrawal gets, when it's refused.
 - That an upload or a change to the team is taken when it should be, and their quotas.
 - That no write to a manuscript or its team ignores what's in its body, and that accept, reject,
   withdraw and removing someone from the team refuse a query string.
@@ -167,5 +179,6 @@ only proved, and the last two of those suppose that the saved data began empty a
 - Requests that arrive together, and that each write to a manuscript is saved whole or not at all,
   and outlasts crashes and disk faults once it's acknowledged.
 
-Spans and conflicts are also compared with a model that has no offsets, and test/largest.stet takes
-the largest text, query and thread of replies through the built server.
+Spans and conflicts are also compared with a model that has no offsets, and late queries with ones
+that were raised in time. test/largest.stet takes the largest text, query and thread of replies
+through the built server, and slow/longest_history.stet, which is run by hand, the most edits.

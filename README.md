@@ -120,7 +120,7 @@ someone's role to be whatever `State.role` looks up.
 - `revision` goes up by one when an edit is accepted, and never changes otherwise.
 - Each accepted edit is recorded as it was made, and that record never changes. Words that were named
   in any revision so far can be followed past an edit exactly when they could be followed up to it,
-  and it neither overlaps them nor takes their place to insert. They move just as far as it moved them.
+  and it neither overlaps them nor takes their place to insert. They move with the text around them.
 - Only a book's editors raise queries, and each starts open. Only its author accepts, rejects or
   answers them, marks stets and chooses the team. A query is settled once, and no query or stet is
   dropped.

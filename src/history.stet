@@ -16,6 +16,9 @@ pub fn locate(text: Prose, edits: [Edit], start: Offset, quote: Str) -> Span {
     place == result.start and result.end == result.start + quote.size
   }
 
+  // Edits elsewhere never make a quote stale, even a miscounted one.
+  claim if fails :stale_revision { followed(edits, start, quote.size) is none }
+
   moved = follow(edits, start, quote.size) else {
     if had_quote(text, edits, start, quote) { fail Refusal.stale_revision }
     fail Refusal.wrong_quote

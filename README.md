@@ -105,68 +105,75 @@ between them. A title takes 1,000 bytes, a question, a note or an answer 4,000, 
 wording 10,000. Replies are kept in memory too, and one query's can come to 560 KB.
 
 ## What's proved
-The proofs trust the server library's store and sign-in, and cover calls that don't panic. They take
-someone's role to be whatever `State.role` looks up.
+The proofs trust the server library's store and sign-in, and cover calls that don't panic. They go by
+the roles that are saved. That the person whom an author names gets the role that was asked for, or
+loses it, is only tested.
+
+A query is *overtaken* once another's edit overlaps its words, or inserts at the very place where
+it's waiting to insert. It can then no longer be accepted.
 
 **For every route, including any that's added later** (src/state.stet and src/main.stet):
 - A text changes only when an edit is accepted. What's then saved is the old text with that query's
   latest offer in place of its span, and the edit overlaps no stet or accepted edit.
 - Only an accepted edit moves a query or a stet. Each keeps its own place, even if it's empty or the
-  same words stand elsewhere: every byte that the edit spares is before it, in it or after it, as it
-  was.
-- A query's span holds the words that its editor quoted, until an edit overlaps it or takes its
-  place to insert. Nothing else marks it as overtaken, and nothing clears that mark.
+  same words stand elsewhere.
+- A query's span holds the words that its editor quoted, until it's accepted or overtaken. Nothing
+  but such an edit overtakes it, and that's never undone.
 - An accepted query's span holds its latest offer. Stet words and accepted wording never change.
 - `revision` goes up by one when an edit is accepted, and never changes otherwise.
-- Each accepted edit is recorded as it was made, and that record never changes. Words that were named
-  in any revision so far can be followed past an edit exactly when they could be followed up to it,
-  and it neither overlaps them nor takes their place to insert. They move with the text around them.
+- Each accepted edit is recorded as it was made, and that record never changes.
 - Only a book's editors raise queries, and each starts open. Only its author accepts, rejects or
   answers them, marks stets and chooses the team. A query is settled once, and no query or stet is
   dropped.
 - Only the author and the editors reply, each for their own side, and only to an open query. A saved
   reply is never changed, moved or dropped.
-- Only an editor whose name is the one that a query was raised under withdraws it. Once the author
-  has replied to a query, nobody else settles it.
-- A manuscript's title, text, edits, queries, replies and stets are read only for its team, or to
-  check a change. The functions that read them refuse a typesetter the edits, queries, replies,
-  answers and stets, and the text while a query is open.
+- Only the editor whose name is on a query withdraws it. That this is the name of whoever raised it
+  is only tested. Once the author has replied to a query, nobody else settles it.
+- A book's title, text, edits, queries, replies and stets are read only for its team. A typesetter
+  can't read its edits, queries, replies, answers or stets, nor its text while a query is open.
+  This doesn't cover a request that's repeated under its `idempotency-key`, which gets a stored reply.
+  Today's routes refuse a former editor's repeat, but that's only tested, and a new route needs its
+  own check.
 
-The rules that have a name in `State.rules` are also checked at each change. The four at its end are
-only proved, and the last two of those suppose that the saved data began empty and has kept them.
+That a span holds its quote or its accepted offer is proved for data that only this service has
+written, starting from an empty folder.
 
 **For sign-up** (src/main.stet and src/join_code.stet):
-- The sign-up only runs once its request has passed the check of the join code. That passes exactly
+- Nobody is signed up until their request has passed the check of the join code. That passes exactly
   when no code was read at startup, or the request's `code` equals it byte for byte. Reading
   `JOIN_CODE` is only tested.
-- Nothing uses the other ways to make an account that server/members and server/password_reset have.
-  That list is kept by hand.
+- Nothing uses the server library's other ways to make an account. The list of those is kept by hand.
 
-**For the functions that today's routes call:**
+**For today's routes,** once a request has been read and its fields have been found valid:
 - An upload's title and text are saved as they were sent. Anyone on the team gets them, with the
-  text's revision, except a typesetter while a query is open. One query is shown with its saved
-  quote, question, answer, status and place, its latest offer's number and wording, and whose turn
-  it is. Its entries are shown as they were saved, in order.
+  text's revision, except a typesetter while a query is open.
+- A single query is shown with its saved quote, question, answer, status and place, its latest offer's
+  number and wording, and whose turn it is. Its entries are shown as they were saved, in order.
 - An editor's query or the author's stet is taken exactly when its words can be followed to the
-  latest text and the book has room for it. For the latest revision, that's when its quote is at
-  `start`. It's saved where those words now stand, and the reply says where. Neither changes a text
-  or its revision. Marking a stet marks no other words, and settles no query.
+  latest text and the book has room for it. It's saved where those words now stand, and the reply says
+  where. Neither changes a text or its revision.
+- Words in the latest revision are found exactly when the quote is at `start`. They can then be
+  followed past each edit, and move with the text around them, unless that edit would overtake a query
+  on them. This is proved for one edit, from the rules above. That those are the rules that it needs
+  was checked by reading.
+- Marking a stet marks no other words in the book, and settles none of its queries.
 - A reply is taken exactly when its query is open, its side has had fewer than 20 there, and any
   wording differs from the quote and has no conflict. It's saved as it was sent, under the sender's
   name, and changes nothing else.
-- The author can accept an offer on an open query exactly when it's the latest, fits, overlaps no
-  stet or accepted edit, and hasn't been overtaken. What goes into the text is the wording of the
-  very entry that they named, and a refusal changes nothing.
+- The author can accept an offer on an open query exactly when it's the latest, leaves the text within
+  its limit, overlaps no stet or accepted edit, and hasn't been overtaken. What goes into the text is
+  the wording of the very offer that they named, and a refusal changes nothing.
 - The author can reject an open query exactly when they name its latest offer, and can answer any
-  open query. The editor who raised an open query can withdraw it exactly when the author hasn't
+  open query. The editor whose name is on an open query can withdraw it exactly when the author hasn't
   replied. Each way of settling settles the query that was named, and no other.
 - While a query is open, a typesetter is refused by each route for the book's text, queries, replies
   and stets, and the refusal is the same whatever those hold (src/privacy.stet). They can still see
   the title, the team and how many queries are open. Timing isn't covered.
 
-**Only tested:**
-- That each handler passes its request to the right function and sends back the result, and what the
-  lists of manuscripts, queries, stets and people hold. That includes reading `offer` from the body.
+**Also only tested:**
+- That each route reads its request rightly, including `offer`, passes it to the proved code and sends
+  back the result.
+- What the lists of manuscripts, queries, stets and people hold.
 - Which refusal a query, a stet, a reply, an accept, a reject or a withdrawal gets, when it's refused.
 - That an upload or a change to the team is taken when it should be, and their quotas.
 - That no write to a manuscript or its team ignores what's in its body, and that accept, reject,
@@ -175,7 +182,7 @@ only proved, and the last two of those suppose that the saved data began empty a
   a refusal is the same for a name that's taken. The code is in no reply, log line or saved data.
 - That whoever can sign up can be put on a team by their name.
 - That on the whole server nothing an outsider is sent depends on whether a book exists, and nothing
-  a waiting typesetter is sent depends on its words. A former editor's repeated request is refused.
+  a waiting typesetter is sent depends on its words.
 - Requests that arrive together, and that each write to a manuscript is saved whole or not at all,
   and outlasts crashes and disk faults once it's acknowledged.
 

@@ -142,3 +142,16 @@ pub fn tuesday() -> (Book, TestClient) {
 
   (book, flo)
 }
+
+// ed asks about "Tuesday" and suggests "Monday", always under the same idempotency key.
+pub fn Book.ask_which_day(self) -> Reply {
+  query = `{"revision":0,"start":33,"quote":"Tuesday","question":"Which day?","wording":"Monday"}`
+  @editor.with_header("idempotency-key", "k").post("{@path}/queries", query)
+}
+
+// A book whose one query is that one.
+pub fn which_day() -> Book {
+  book = new_book("It was a dark night. She left on Tuesday.")
+  expect book.ask_which_day().int_at("number") == 1
+  book
+}

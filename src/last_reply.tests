@@ -1,4 +1,6 @@
 // Scenes in which the author says which of a query's entries they last read.
+import json
+import tasks
 import server/scenarios { Reply }
 import ./scenes { Book, refusal, which_day, with_server }
 
@@ -54,5 +56,84 @@ test "last_reply isn't checked if it's left out or null" {
     expect settle(book, "answer", body).status() == 200
     again = settle(book, "answer", `{"answer":"No.","last_reply":0}`)
     expect refusal(again) == "409 already_settled"
+  })
+}
+
+type Settlement = accept | reject | answer
+
+// Settles query 1, naming the offer that it now shows.
+fn settle_after_reading(book: Book, how: Settlement, last_reply: Int?) -> Reply {
+  fields = json.object().put("last_reply", last_reply)
+  body = match how {
+    :accept | :reject => fields.put("offer", book.query(1).int_at("offer"))
+    :answer => fields.put("answer", "No.")
+  }
+
+  settle(book, how.name, body.finish())
+}
+
+type Step = editor_note | author_note | editor_offer | author_offer | stet | rival_edit | withdrawal
+
+// A step may be refused, as an offer is after a stet.
+fn book_after(steps: [Step], team: Str) -> Book {
+  book = scenes.new_book("one two", team)
+  _ = (book.suggest("two", "2"), book.suggest("two", "two or three"))
+  for step in steps {
+    _ = match step {
+      :editor_note => book.note(book.editor, 1, "Well?")
+      :author_note => book.note(book.author, 1, "Why?")
+      :editor_offer => book.offer(book.editor, 1, "II")
+      :author_offer => book.offer(book.author, 1, "Two")
+      :stet => book.stet("two")
+      :rival_edit => book.accept(2)
+      :withdrawal => book.withdraw(book.editor, 1)
+    }
+  }
+
+  book
+}
+
+type Steps = List<Step> where it.size <= 5
+type EntriesBehind = Int where -1 <= it <= 2
+
+// The twin has the same history, and shows what the request gets without `last_reply`.
+test "a query is only settled by an author who has read its latest entry" (
+  steps: Steps,
+  how: Settlement,
+  behind: EntriesBehind,
+) {
+  with_server(() => {
+    (book, twin) = (book_after(steps, ""), book_after(steps, "twin"))
+    (before, text, latest) = (book.query(1), book.text(), book.entries(1).size - 1)
+    unchecked = settle_after_reading(twin, how, none)
+    reply = settle_after_reading(book, how, latest - behind)
+    if unchecked.status() == 200 and behind == 0 {
+      expect reply.status() == 200 and book.text() == twin.text()
+      expect book.query(1).text_at("status") == twin.query(1).text_at("status")
+    } else {
+      expect refusal(reply)
+        == if unchecked.status() == 200 { "409 stale_reply" } else { refusal(unchecked) }
+      expect book.query(1).body == before.body and book.text() == text
+    }
+
+    expect before.int_at("last_reply") == latest
+  })
+}
+
+test "of a note and a settlement that arrive together, just one is taken" {
+  how = each(Settlement.all)
+  with_server(() => {
+    book = which_day()
+    body = if how is :answer { `{"answer":"No.","last_reply":0}` } else { `{"last_reply":0}` }
+    (noted, settled) = simulate(only: [], () => {
+      tasks.all(() => book.note(book.editor, 1, "Wait."), () => settle(book, how.name, body))
+    })
+
+    if settled.status() == 200 {
+      expect refusal(noted) == "409 already_settled" and book.entries(1).size == 1
+    } else {
+      expect noted.status() == 201 and refusal(settled) == "409 stale_reply"
+      expect book.query(1).body == noted.body
+    }
   })
 }

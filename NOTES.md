@@ -25,6 +25,8 @@
 13. An edit that I accept in another part of the book never costs my editor a query, or me a stet,
     even when the requests arrive together.
 14. Raising a query or marking a stet never changes my text or its revision.
+15. If I say which entry I last read, I never settle a query that has a later one, even when requests
+    arrive together.
 
 ## Other rules
 - A manuscript with no queries can be collected at once.
@@ -61,5 +63,7 @@
 - An offer may repeat an earlier one's wording, and is still a new offer. Whether it would make the
   text too long is only judged when it's accepted.
 - Any integer but the latest offer's number is a stale `offer`. Null, or anything else, gets 400.
+- Any integer but the latest entry's number is a stale `last_reply`, even a negative one or one that's
+  too high. The author's own replies count as entries. One that doesn't fit in 64 bits gets 400.
 - Another editor's replies don't stop a query from being withdrawn.
 - Queries, replies, answers, manuscripts and accounts can't be deleted.

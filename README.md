@@ -58,11 +58,11 @@ Whoever uploads a manuscript is its author. Below, `…` is `/manuscripts/ID`.
 | `PUT …/team/NAME` | author | `{role}`, which is `editor` or `typesetter` |
 | `DELETE …/team/NAME` | author | No body |
 | `POST …/queries` | editor | `{revision, start, quote, question}`, and optionally `wording` |
-| `GET …/queries`, `GET …/queries/N` | author, editor | Each query's `status`, its `start` and `end` now, its latest `offer` and that offer's `wording`, who it's `waiting_for`, and its `answer`. The list takes `?status=` and `?waiting_for=` |
+| `GET …/queries`, `GET …/queries/N` | author, editor | Each query's `status`, its `start` and `end` now, its latest `offer` and that offer's `wording`, its `last_reply`, who it's `waiting_for`, and its `answer`. The list takes `?status=` and `?waiting_for=` |
 | `POST …/queries/N/replies` | author, editor | `{note, wording}`, or just one of them. It returns the query, which stays open |
 | `GET …/queries/N/replies` | author, editor | Each entry's `number`, `by`, `note` and `wording`, oldest first. Number 0 is the query as raised |
-| `POST …/queries/N/accept`, `POST …/queries/N/reject` | author | `{offer}`, which has to be the latest. No body, or `{}`, means offer 0 |
-| `POST …/queries/N/answer` | author | `{answer}`. This settles any query, and leaves the text alone |
+| `POST …/queries/N/accept`, `POST …/queries/N/reject` | author | `{offer}`, which has to be the latest, and optionally `last_reply`. No body, or no `offer`, means offer 0 |
+| `POST …/queries/N/answer` | author | `{answer}`, and optionally `last_reply`. This settles any query, and leaves the text alone |
 | `POST …/queries/N/withdraw` | the editor who raised it | No body. This settles the query, unless the author has ever replied to it |
 | `POST …/stets` | author | `{revision, start, quote}` |
 | `GET …/stets` | author, editor | Each stet's `start` and `end` now |
@@ -72,13 +72,19 @@ of up to 200. Send an `idempotency-key` header to make a write to a manuscript s
 
 Where the table says "No body", `{}` will do too. Any other body gets 400 (or 413 past 160,000
 bytes), and so does a query string. A field in either gets `unknown_name`, with its name in `field`.
-Accept and reject are as strict about anything but `offer` in the body.
+Accept and reject are as strict about anything but `offer` and `last_reply` in the body.
 
 **Replies and offers.** Each entry that has wording is an offer, and replaces the one before. Wording
 has to differ from the quote, and is refused if the query has a conflict, though a note is still
 taken. Only accepting changes the text, even if the offer is the author's own: an answer never does.
 A query's `status` is `open`, `accepted`, `rejected`, `answered` or `withdrawn`. While it's open,
 `waiting_for` is `editor` if its latest entry is the author's, and otherwise `author`.
+
+**Settling only what you've read.** A query's `last_reply` is the number of its latest entry, which is
+0 until someone replies. With an accept, a reject or an answer, send the number of the last entry
+that you read as `last_reply`. If that isn't the latest, you get 409 `stale_reply` and the query stays
+open, though any other refusal comes first. **If it's left out or null, it isn't checked,** and you may
+settle a note that you never saw. Anything else that isn't an integer gets 400.
 
 **Spans.** `start` and `end` count bytes of UTF-8, and `end` isn't included. To name a span, send the
 `revision` of the text that you read, where the span starts, and its words as `quote`. An empty
@@ -148,7 +154,8 @@ written, starting from an empty folder.
 - An upload's title and text are saved as they were sent. Anyone on the team gets them, with the
   text's revision, except a typesetter while a query is open.
 - A single query is shown with its saved quote, question, answer, status and place, its latest offer's
-  number and wording, and whose turn it is. Its entries are shown as they were saved, in order.
+  number and wording, its latest entry's number, and whose turn it is. Its entries are shown as they
+  were saved, in order.
 - An editor's query or the author's stet is taken exactly when its words can be followed to the
   latest text and the book has room for it. It's saved where those words now stand, and the reply says
   where. Neither changes a text or its revision.
@@ -160,6 +167,8 @@ written, starting from an empty folder.
 - A reply is taken exactly when its query is open, its side has had fewer than 20 there, and any
   wording differs from the quote and has no conflict. It's saved as it was sent, under the sender's
   name, and changes nothing else.
+- An accept, a reject or an answer that has a `last_reply` is refused unless that's the number of the
+  query's latest entry. The next two points are about those that have that number, or none.
 - The author can accept an offer on an open query exactly when it's the latest, leaves the text within
   its limit, overlaps no stet or accepted edit, and hasn't been overtaken. What goes into the text is
   the wording of the very offer that they named, and a refusal changes nothing.
@@ -171,10 +180,11 @@ written, starting from an empty folder.
   the title, the team and how many queries are open. Timing isn't covered.
 
 **Also only tested:**
-- That each route reads its request rightly, including `offer`, passes it to the proved code and sends
-  back the result.
+- That each route reads its request rightly, including `offer` and `last_reply`, passes it to the
+  proved code and sends back the result.
 - What the lists of manuscripts, queries, stets and people hold.
-- Which refusal a query, a stet, a reply, an accept, a reject or a withdrawal gets, when it's refused.
+- Which refusal a query, a stet, a reply, an accept, a reject, an answer or a withdrawal gets, when
+  it's refused.
 - That an upload or a change to the team is taken when it should be, and their quotas.
 - That no write to a manuscript or its team ignores what's in its body, and that accept, reject,
   withdraw and removing someone from the team refuse a query string.

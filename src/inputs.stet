@@ -18,17 +18,19 @@ pub NothingSent is http.Input {
   }
 }
 
-// The offer that an author is accepting or rejecting. If they name none, it's the query as raised.
-pub type NamedOffer { pub number: Int }
+// The offer that an author is accepting or rejecting, and the last entry that they read. If they
+// name no offer, it's the query as raised.
+pub data Seen { offer: Int, last_reply: Int? }
 
-data OfferField { offer: Int = 0 }
-OfferField is Json
+data SeenFields { offer: Int = 0, last_reply: Int? = none }
+SeenFields is Json
 
-pub NamedOffer is http.Input {
+pub Seen is http.Input {
   source = :body
 
-  fn read(request: http.Request, _name: Str) -> NamedOffer {
-    NamedOffer { number: (only_body<OfferField>(request) else OfferField {}).offer }
+  fn read(request: http.Request, _name: Str) -> Seen {
+    fields = only_body<SeenFields>(request) else SeenFields {}
+    Seen { offer: fields.offer, last_reply: fields.last_reply }
   }
 }
 

@@ -59,6 +59,41 @@ test "last_reply isn't checked if it's left out or null" {
   })
 }
 
+test "last_reply is an integer, and a withdrawal doesn't take it" {
+  with_server(() => {
+    book = which_day()
+    for value in [`"0"`, "0.5", "[0]", "false", `1,"last_reply":0`, "99999999999999999999"] {
+      for (action, others) in [("accept", ""), ("reject", ""), ("answer", `"answer":"No.",`)] {
+        expect settle(book, action, "\{{others}\"last_reply\":{value}}").status() == 400
+      }
+    }
+
+    withdrawal = book.editor.post("{book.path}/queries/1/withdraw", `{"last_reply":0}`)
+    expect refusal(withdrawal) == "400 unknown_name"
+    expect settle(book, each("accept", "reject"), `{"last_reply":null}`).status() == 200
+  })
+}
+
+test "every other refusal comes before stale_reply" {
+  with_server(() => {
+    (book, stale) = (scenes.new_book("a".repeat(3_999_997) + "bcd"), `{"last_reply":1}`)
+    _ = (book.suggest("b", "bb"), book.ask("c"), book.suggest("d", "e"), book.stet("d"))
+    _ = (book.suggest("c", "x"), book.suggest("c", "y"), book.accept(4))
+    for (number, expected) in [
+      (1, "409 too_long"),
+      (2, "409 no_wording"),
+      (3, "409 overlaps_stet"),
+      (4, "409 already_settled"),
+      (5, "409 overlaps_edit"),
+      (6, "404 not_found"),
+    ] {
+      expect refusal(book.author.post("{book.path}/queries/{number}/accept", stale)) == expected
+    }
+
+    expect refusal(book.editor.post("{book.path}/queries/1/accept", stale)) == "403 wrong_role"
+  })
+}
+
 type Settlement = accept | reject | answer
 
 // Settles query 1, naming the offer that it now shows.

@@ -34,6 +34,7 @@ pub type Refusal =
   | already_settled
   | no_wording
   | stale_offer
+  | stale_reply
   | author_replied
   | overlaps_edit
   | overlaps_stet

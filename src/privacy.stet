@@ -3,11 +3,12 @@
 import error
 import server/http { SignedIn }
 import server/saved_state { Tx }
+import ./inputs { Seen }
 import ./manuscripts { Manuscript }
 import ./queries { NewQuery, QueriesReply, QueryReply, Wanted }
 import ./replies { NewReply, Replies }
-import ./settling
-import ./state { Remark, State }
+import ./settling { Answer }
+import ./state { State }
 import ./stets { NewStet, Stet, Stets }
 
 // Every route that reads those rows, with its inputs. Add a case for each new one.
@@ -19,9 +20,9 @@ pub type Call =
   | get_stets
   | raise(NewQuery)
   | reply(Int, NewReply)
-  | accept(Int, Int)
-  | reject(Int, Int)
-  | answer(Int, Remark)
+  | accept(Int, Seen)
+  | reject(Int, Seen)
+  | answer(Int, Answer)
   | withdraw(Int)
   | mark_stet(NewStet)
 
@@ -43,9 +44,9 @@ fn reply_to(edit state: State, caller: SignedIn<Text>, tx: Tx, id: Str, call: Ca
     :get_stets => :stets(stets.read_all(state, caller, id))
     :raise(new) => :query(queries.add(edit state, tx, id, new))
     :reply(number, new) => :query(replies.add(edit state, tx, id, number, new))
-    :accept(number, offer) => :query(settling.accept_wording(edit state, tx, id, number, offer))
-    :reject(number, offer) => :query(settling.reject_wording(edit state, tx, id, number, offer))
-    :answer(number, remark) => :query(settling.save_answer(edit state, tx, id, number, remark))
+    :accept(number, seen) => :query(settling.accept_wording(edit state, tx, id, number, seen))
+    :reject(number, seen) => :query(settling.reject_wording(edit state, tx, id, number, seen))
+    :answer(number, new) => :query(settling.save_answer(edit state, tx, id, number, new))
     :withdraw(number) => :query(settling.withdraw_query(edit state, tx, id, number))
     :mark_stet(new) => :stet(stets.add(edit state, tx, id, new))
   }

@@ -20,6 +20,7 @@ pub fn add_routes(edit router: http.Router<Text>) {
 
 // `start` and `end` are where the query stands in the latest `revision` of the text, and
 // `quote` is what it was raised on. `wording` is the latest offer's, and `offer` is its number.
+// `last_reply` is the number of the latest entry.
 pub data QueryReply {
   number: Int,
   status: Status,
@@ -31,6 +32,7 @@ pub data QueryReply {
   question: Text,
   wording: Text?,
   offer: Int?,
+  last_reply: Int,
   raised_by: Text,
   answer: Text?,
 }
@@ -40,7 +42,8 @@ pub QueryReply is Json { writes_null = true }
 pub fn describe(state: State, viewer: Viewer, markup: Markup, number: Int) -> QueryReply {
   query = access.query(state, viewer, number)
   mark = markup.marks[number - 1]
-  offer = access.thread(state, viewer, number).latest_offer(query)
+  thread = access.thread(state, viewer, number)
+  offer = thread.latest_offer(query)
   QueryReply {
     number,
     status: mark.status,
@@ -52,6 +55,7 @@ pub fn describe(state: State, viewer: Viewer, markup: Markup, number: Int) -> Qu
     question: query.question,
     wording: offer?.wording,
     offer: offer?.number,
+    last_reply: thread.last_reply(),
     raised_by: query.raised_by,
     answer: access.answer(state, viewer, number),
   }
@@ -189,7 +193,8 @@ pub fn read_one(state: State, caller: SignedIn<Text>, id: Str, number: Int) -> Q
       and (result.status, result.start, result.end) == (mark.status, mark.span.start, mark.span.end)
   }
 
-  // The number that an author would send back is that of the latest offer.
+  // The numbers that an author would send back are those of the latest entry and the latest offer.
+  claim if succeeds { result.last_reply == state.replies(id, number).size }
   claim if succeeds {
     if result.offer is some(offer) {
       result.wording is not none and offer == state.last_offer(id, number)

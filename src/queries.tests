@@ -19,6 +19,7 @@ test "an editor raises a query, which the author can read" {
       question: "Better?",
       wording: "2",
       offer: 0,
+      last_reply: 0,
       raised_by: "ed",
       answer: none,
     }

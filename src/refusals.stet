@@ -12,6 +12,7 @@ pub fn explain(refusal: Refusal) -> error.Error {
     :already_settled => error.conflict("The query is already settled.", code: "already_settled")
     :no_wording => error.conflict("The query suggests no wording. Answer it.", code: "no_wording")
     :stale_offer => error.conflict("That isn't the query's latest offer.", code: "stale_offer")
+    :stale_reply => error.conflict("That isn't the query's latest entry.", code: "stale_reply")
     :author_replied => error.conflict("The author has replied to it.", code: "author_replied")
     :overlaps_edit => error.conflict("The edit overlaps an accepted edit.", code: "overlaps_edit")
     :overlaps_stet => error.conflict("The edit overlaps a stet span.", code: "overlaps_stet")

@@ -7,7 +7,7 @@ import server/private_rows { Private }
 import server/saved_state { Tx }
 import server/verbs { Verbs }
 import ./access { Viewer }
-import ./inputs { NamedOffer, NothingSent }
+import ./inputs { NothingSent, Seen }
 import ./markup { has_conflict, Markup, Status }
 import ./pages { stored_text }
 import ./queries { QueryReply }
@@ -22,24 +22,19 @@ pub fn add_routes(edit router: http.Router<Text>) {
   router.write("POST /manuscripts/:id/queries/:number/withdraw", withdraw)
 }
 
-fn accept(
-  caller: SignedIn<Text>,
-  request: Request,
-  id: Str,
-  number: Int,
-  offer: NamedOffer,
-) -> Response {
+fn accept(caller: SignedIn<Text>, request: Request, id: Str, number: Int, seen: Seen) -> Response {
   database.write(request, caller, (state, tx) => {
-    http.json_of(200, accept_wording(edit state, tx, id, number, offer.number))
+    http.json_of(200, accept_wording(edit state, tx, id, number, seen))
   })
 }
 
-pub fn accept_wording(edit state: State, tx: Tx, id: Str, number: Int, offer: Int) -> QueryReply {
+pub fn accept_wording(edit state: State, tx: Tx, id: Str, number: Int, seen: Seen) -> QueryReply {
   viewer = access.writer_for(state, tx, id)
   var markup = access.markup(state, viewer, :settle_query)
   var text: Prose = access.text(state, viewer)
-  wording = offered_wording(state, viewer, markup, number, offer)
+  wording = offered_wording(state, viewer, markup, number, seen.offer)
   made = markup.accept(edit text, number - 1, wording) catch e { fail refusals.explain(e) }
+  check_last_reply(state, viewer, number, seen.last_reply)
   access.save_edited_text(edit state, viewer, text, made.replaced, made.size)
   state.edits.insert((id, markup.revision - 1), Private(id, made))
   state.markups.put(id, Private(id, markup))
@@ -49,12 +44,13 @@ pub fn accept_wording(edit state: State, tx: Tx, id: Str, number: Int, offer: In
 // Nothing calls this. It holds the claims of `accept_wording`, because with claims of its own the
 // prover stops reading that function's body, which the proofs of `State.rules` need. Those rules
 // say what an accepted edit does to the text and the spans.
-pub fn accepts_when_it_should(edit state: State, tx: Tx, id: Str, number: Int, offer: Int) {
+pub fn accepts_when_it_should(edit state: State, tx: Tx, id: Str, number: Int, seen: Seen) {
   // The author can accept the latest offer if it has no conflict and fits. A refusal changes
   // nothing.
   claim succeeds
     == (may_settle(old state, tx.user_id, id, number)
-      and offer == (old state).last_offer(id, number)
+      and seen.offer == (old state).last_offer(id, number)
+      and is_up_to_date(old state, id, number, seen.last_reply)
       and (old state).wording(id, number) is some(words)
       and (old state).markup(id) is some(was)
       and not has_conflict(was, number - 1)
@@ -66,37 +62,33 @@ pub fn accepts_when_it_should(edit state: State, tx: Tx, id: Str, number: Int, o
 
   // What goes into the text is the wording of the very entry that the author named.
   claim if succeeds {
-    (old state).offered(id, number, offer) is some(words)
+    (old state).offered(id, number, seen.offer) is some(words)
       and state.markup(id)?.marks.get(number - 1) is some(mark)
       and reads(stored_text(state.pages, id), mark.span, words.bytes)
   }
 
-  _ = accept_wording(edit state, tx, id, number, offer)
+  _ = accept_wording(edit state, tx, id, number, seen)
 }
 
-fn reject(
-  caller: SignedIn<Text>,
-  request: Request,
-  id: Str,
-  number: Int,
-  offer: NamedOffer,
-) -> Response {
+fn reject(caller: SignedIn<Text>, request: Request, id: Str, number: Int, seen: Seen) -> Response {
   database.write(request, caller, (state, tx) => {
-    http.json_of(200, reject_wording(edit state, tx, id, number, offer.number))
+    http.json_of(200, reject_wording(edit state, tx, id, number, seen))
   })
 }
 
-pub fn reject_wording(edit state: State, tx: Tx, id: Str, number: Int, offer: Int) -> QueryReply {
+pub fn reject_wording(edit state: State, tx: Tx, id: Str, number: Int, seen: Seen) -> QueryReply {
   claim succeeds
     == (may_settle(old state, tx.user_id, id, number)
-      and offer == (old state).last_offer(id, number)
+      and seen.offer == (old state).last_offer(id, number)
+      and is_up_to_date(old state, id, number, seen.last_reply)
       and (old state).wording(id, number) is not none)
   claim if succeeds { settles_just(old state, state, id, number, :rejected) }
 
   viewer = access.writer_for(state, tx, id)
   var markup = access.markup(state, viewer, :settle_query)
-  _ = offered_wording(state, viewer, markup, number, offer)
+  _ = offered_wording(state, viewer, markup, number, seen.offer)
   markup.close(number - 1, :rejected) catch e { fail refusals.explain(e) }
+  check_last_reply(state, viewer, number, seen.last_reply)
   state.markups.put(id, Private(id, markup))
   queries.describe(state, viewer, markup, number)
 }
@@ -112,29 +104,41 @@ fn offered_wording(state: State, viewer: Viewer, markup: Markup, number: Int, of
   latest.wording
 }
 
-data Answer is Json { answer: Remark }
+// An author who says which entry they last read never settles a query that has a later one. Every
+// other refusal comes first, so call this just before saving.
+fn check_last_reply(state: State, viewer: Viewer, number: Int, last_reply: Int?) {
+  named = last_reply else return
+  if named != access.thread(state, viewer, number).last_reply() {
+    fail refusals.explain(:stale_reply)
+  }
+}
+
+pub data Answer is Json { answer: Remark, last_reply: Int? }
 
 fn answer(caller: SignedIn<Text>, request: Request, id: Str, number: Int, new: Answer) -> Response {
   database.write(request, caller, (state, tx) => {
-    http.json_of(200, save_answer(edit state, tx, id, number, new.answer))
+    http.json_of(200, save_answer(edit state, tx, id, number, new))
   })
 }
 
-pub fn save_answer(edit state: State, tx: Tx, id: Str, number: Int, remark: Remark) -> QueryReply {
+pub fn save_answer(edit state: State, tx: Tx, id: Str, number: Int, new: Answer) -> QueryReply {
   // Any open query can be answered, so no conflict can hold up the typesetters for good.
-  claim succeeds == may_settle(old state, tx.user_id, id, number)
+  claim succeeds
+    == (may_settle(old state, tx.user_id, id, number)
+      and is_up_to_date(old state, id, number, new.last_reply))
   claim if succeeds {
     settles_just(old state, state, id, number, :answered)
-      and state.answer(id, number) == remark
-      and result.answer == remark
+      and state.answer(id, number) == new.answer
+      and result.answer == new.answer
   }
 
   viewer = access.writer_for(state, tx, id)
   var markup = access.markup(state, viewer, :settle_query)
   _ = access.query(state, viewer, number)  // This fails if there's no such query.
   markup.close(number - 1, :answered) catch e { fail refusals.explain(e) }
+  check_last_reply(state, viewer, number, new.last_reply)
   state.markups.put(id, Private(id, markup))
-  state.answers.insert((id, number), Private(id, remark))
+  state.answers.insert((id, number), Private(id, new.answer))
   queries.describe(state, viewer, markup, number)
 }
 
@@ -178,6 +182,11 @@ spec fn may_settle(state: State, member: Str, id: Str, number: Int) -> Bool {
   state.role(id, member) == :author
     and state.query(id, number) is not none
     and state.markup(id)?.marks.get(number - 1)?.status == :open
+}
+
+// Whether the author named the query's latest entry, or named none.
+spec fn is_up_to_date(state: State, id: Str, number: Int, last_reply: Int?) -> Bool {
+  last_reply is none or last_reply == state.replies(id, number).size
 }
 
 // Whether this query now has `status`, and every other query, on any book, has the one that it had.

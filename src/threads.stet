@@ -27,6 +27,9 @@ pub fn Thread.add(edit self, take reply: Entry) {
   @replies.push(Frozen.of(reply))
 }
 
+// The number of the latest entry.
+pub fn Thread.last_reply(self) -> Int { @replies.size }
+
 // An entry that has wording, and that entry's number.
 pub data Offer { number: Int, wording: Words }
 

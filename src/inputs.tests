@@ -1,0 +1,25 @@
+import server/scenarios
+import ./scenes { refusal, which_day, with_server }
+
+with scenarios
+
+test "a name in a query string is refused if the route doesn't take it" {
+  with_server(() => {
+    book = which_day()
+    (ann, ed, queries) = (book.author, book.editor, "{book.path}/queries")
+    for (reply, field) in [
+      (ed.post("{queries}/1/replies?wording=Friday", `{"note":"Or this?"}`), "wording"),
+      (ed.get("{queries}?status=open&state=open"), "state"),
+      (ann.get("{book.path}?revision=0"), "revision"),
+      (ann.put("{book.path}/team/ty?role=typesetter", `{"role":"editor"}`), "role"),
+      (ann.get("/manuscripts?status=open"), "status"),
+    ] {
+      expect reply.status() == 400
+      expect refusal(reply) == "400 unknown_name" and reply.text_at("field") == field
+    }
+
+    expect book.entries(1).size == 1
+    expect book.typesetter.get("/manuscripts").text_at("manuscripts.0.role") == "typesetter"
+    expect book.listed("status=open&waiting_for=author&limit=1&from=") == [1]
+  })
+}

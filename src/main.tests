@@ -190,6 +190,14 @@ test "whatever fails as an edit is accepted, the revision before it can still be
   })
 }
 
+// Fills in a route's pattern with the book, its first query and its editor.
+fn path_in(book: scenes.Book, pattern: Str) -> Text {
+  pattern
+    .replace("/manuscripts/:id", book.path)
+    .replace(":number", "1")
+    .replace(":name", book.editor.name)
+}
+
 // Sends a body to every route that writes to a manuscript or its team, as the author and as the
 // editor. Each has to refuse it and change nothing.
 fn refusals_of(body: Str) -> List<scenarios.Reply> {
@@ -198,12 +206,8 @@ fn refusals_of(body: Str) -> List<scenarios.Reply> {
   var replies = List<scenarios.Reply>()
   for (method, pattern) in scenarios.served_routes() {
     if method is "GET" | "HEAD" or not pattern.starts_with("/manuscripts") { continue }
-    path = pattern
-      .replace("/manuscripts/:id", book.path)
-      .replace(":number", "1")
-      .replace(":name", book.editor.name)
     for client in [book.author, book.editor] {
-      reply = client.call(method, path, body)
+      reply = client.call(method, path_in(book, pattern), body)
       expect "{method} {pattern} {reply.status()}" == "{method} {pattern} 400"
       replies.push(reply)
     }
@@ -230,4 +234,54 @@ test "no write to a manuscript ignores a body that isn't an object" (text: Text)
 test "that holds for JSON of any other type, a form, and an object with more after it" {
   body = each(" ", "null", "0", "true", `""`, "[]", "[\{}]", "\{", "\{} wild", "wording=wild")
   with_server(() => { _ = refusals_of(body) })
+}
+
+// A body that the route would take. Add a row for a new route that needs one.
+table good_body(route: Str) -> Str {
+  "POST /manuscripts"               => `{"title":"Sequel","text":"one"}`
+  "PUT /manuscripts/:id/team/:name" => `{"role":"typesetter"}`
+  "POST /manuscripts/:id/queries"   => `{"revision":0,"start":0,"quote":"It","question":"Who?"}`
+  "POST /manuscripts/:id/queries/:number/replies" => `{"note":"Why?"}`
+  "POST /manuscripts/:id/queries/:number/answer" => `{"answer":"No."}`
+  "POST /manuscripts/:id/stets"     => `{"revision":0,"start":0,"quote":"It"}`
+  else                              => ""
+}
+
+// All that the route takes in its query string.
+table good_query(route: Str) -> Str {
+  "GET /manuscripts"             => "from=&limit=1"
+  "GET /manuscripts/:id/queries" => "from=&limit=1&status=open&waiting_for=author"
+  else                           => ""
+}
+
+// Adds `name` to a good request, for every route for manuscripts that doesn't take it. Each has to
+// refuse it and change nothing.
+fn expect_every_route_to_refuse(name: Str, value: Str) {
+  book = scenes.dark_night()
+  before = (contents(book), book.author.get("/manuscripts").body)
+  extra = "{name.percent_encode()}={value.percent_encode()}"
+  for (method, pattern) in scenarios.served_routes() {
+    route = "{method} {pattern}"
+    good = good_query(route)
+    if not pattern.starts_with("/manuscripts") { continue }
+    if good.split('&').any(pair => pair.cut('=').0 == name) { continue }
+    for (client, query) in [(book.author, "{good}&{extra}"), (book.editor, "{extra}&{good}")] {
+      reply = client.call(method, "{path_in(book, pattern)}?{query}", good_body(route))
+      expect "{route} {reply.status()}" == "{route} 400"
+      expect reply.text_at("error") == "unknown_name" and reply.text_at("field") == name
+    }
+  }
+
+  expect (contents(book), book.author.get("/manuscripts").body) == before
+}
+
+test "no route for manuscripts ignores a name in its query string" (name: Text, value: Text) {
+  // A blank name is tried in src/settling.tests, since its refusal has no `field`.
+  with_server(() => expect_every_route_to_refuse("x{name}", value))
+}
+
+test "that holds for a name that another route takes, or that's nearly right" {
+  name =
+    each("from", "limit", "status", "waiting_for", "last_reply", "id", "From", "from[]", "limit ")
+  with_server(() => expect_every_route_to_refuse(name, each("", "1")))
 }

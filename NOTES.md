@@ -27,6 +27,7 @@
 14. Raising a query or marking a stet never changes my text or its revision.
 15. If I say which entry I last read, I never settle a query that has a later one, even when requests
     arrive together.
+16. No route for manuscripts says yes while ignoring a name in my query string.
 
 ## Other rules
 - A manuscript with no queries can be collected at once.
@@ -65,5 +66,7 @@
 - Any integer but the latest offer's number is a stale `offer`. Null, or anything else, gets 400.
 - Any integer but the latest entry's number is a stale `last_reply`, even a negative one or one that's
   too high. The author's own replies count as entries. One that doesn't fit in 64 bits gets 400.
+- A name in a query string is matched exactly, once it's percent-decoded, and the first unknown one is
+  reported. It's judged after the body and the values of known names, and before the caller's role.
 - Another editor's replies don't stop a query from being withdrawn.
 - Queries, replies, answers, manuscripts and accounts can't be deleted.

@@ -71,8 +71,11 @@ The lists of manuscripts and queries come in pages: pass a reply's `next` as `?f
 of up to 200. Send an `idempotency-key` header to make a write to a manuscript safe to retry.
 
 Where the table says "No body", `{}` will do too. Any other body gets 400 (or 413 past 160,000
-bytes), and so does a query string. A field in either gets `unknown_name`, with its name in `field`.
-Accept and reject are as strict about anything but `offer` and `last_reply` in the body.
+bytes). A field in it gets `unknown_name`, with its name in `field`. Accept and reject are as strict
+about anything but `offer` and `last_reply` in the body.
+
+Only the two paged lists take a query string. On any route at or under `/manuscripts`, a name there
+that the route doesn't take gets 400 `unknown_name` too.
 
 **Replies and offers.** Each entry that has wording is an offer, and replaces the one before. Wording
 has to differ from the quote, and is refused if the query has a conflict, though a note is still
@@ -186,8 +189,8 @@ written, starting from an empty folder.
 - Which refusal a query, a stet, a reply, an accept, a reject, an answer or a withdrawal gets, when
   it's refused.
 - That an upload or a change to the team is taken when it should be, and their quotas.
-- That no write to a manuscript or its team ignores what's in its body, and that accept, reject,
-  withdraw and removing someone from the team refuse a query string.
+- That no write to a manuscript or its team ignores what's in its body, and that no route for
+  manuscripts ignores a name in its query string.
 - That a short join code stops the service, that no route makes an account without the code, and that
   a refusal is the same for a name that's taken. The code is in no reply, log line or saved data.
 - That whoever can sign up can be put on a team by their name.

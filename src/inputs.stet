@@ -1,8 +1,20 @@
-// The inputs of writes that may come with no body. The library ignores whatever a handler doesn't
-// ask for, so without these a client would be told yes while its words were thrown away.
+// Inputs that refuse what a route doesn't take. The library ignores a body or a name in the query
+// string that a handler doesn't ask for, so without these a client would be told yes while its
+// words were thrown away.
 import error
 import json { Json }
 import server/http
+
+pub type NoQueryString {}
+
+pub NoQueryString is http.Input {
+  source = :query
+
+  fn read(request: http.Request, _name: Str) -> NoQueryString {
+    check_query_string(request, takes: [])
+    NoQueryString {}
+  }
+}
 
 // No body or an empty JSON object, and no query string.
 pub type NothingSent {}
@@ -38,15 +50,19 @@ pub Seen is http.Input {
 fn only_body<T: Json + Owned>(request: http.Request) -> T? {
   sent = request.any_sent()
   body: T? = if sent.body().is_empty() { none } else { some(sent.json_strict<T>()) }
-  if first_query_name(request.target()) is some(name) {
-    fail error.with_field(error.bad_request("isn't a known field", code: "unknown_name"), name)
-  }
-
+  check_query_string(request, takes: [])
   body
 }
 
-fn first_query_name(target: Str) -> Text? {
-  query = try target.cut('?').1
-  (name, _) = (try query.split('&').first_where(pair => not pair.is_empty())).cut('=')
-  name.percent_decode() else name
+// Refuses the first name in the query string that the route doesn't take.
+pub fn check_query_string(request: http.Request, takes: [Str]) {
+  query = request.target().cut('?').1 else return
+  for pair in query.split('&') {
+    if pair.is_empty() { continue }
+    (sent, _) = pair.cut('=')
+    name: Text = sent.percent_decode() else sent
+    if not takes.has(name) {
+      fail error.with_field(error.bad_request("isn't a known field", code: "unknown_name"), name)
+    }
+  }
 }

@@ -6,6 +6,7 @@ import server/private_rows { Private }
 import server/saved_state { Tx }
 import server/verbs { Verbs }
 import ./access { Viewer }
+import ./inputs { NoQueryString }
 import ./markup { Markup }
 import ./pages { stored_text }
 import ./spans { max_text_size, Prose }
@@ -36,7 +37,7 @@ fn summary(state: State, viewer: Viewer) -> Summary {
 
 data Upload is Json { title: Title, text: Prose }
 
-fn create(caller: SignedIn<Text>, request: Request, new: Upload) -> Response {
+fn create(caller: SignedIn<Text>, request: Request, new: Upload, _: NoQueryString) -> Response {
   database.write(request, caller, (state, tx) => Created(add(edit state, edit tx, new)).respond())
 }
 
@@ -69,6 +70,7 @@ fn list(caller: SignedIn<Text>, request: Request, wanted: Wanted) -> Summaries {
   claim never uses access.text
   claim never uses access.Viewer.open except [access.title, access.progress]
 
+  inputs.check_query_string(request, takes: ["from", "limit"])
   database.read(request, state => {
     seats = state.seats.all_with_key(it => it.member, caller.id)
     page = seats.page(wanted.from, wanted.limit, ((id, _), _) => {
@@ -81,7 +83,7 @@ fn list(caller: SignedIn<Text>, request: Request, wanted: Wanted) -> Summaries {
 
 pub data Manuscript is Json { id: Text, title: Text, revision: Int, text: Text }
 
-fn show(caller: SignedIn<Text>, request: Request, id: Str) -> Manuscript {
+fn show(caller: SignedIn<Text>, request: Request, id: Str, _: NoQueryString) -> Manuscript {
   database.read(request, state => read_one(state, caller, id))
 }
 

@@ -5,6 +5,7 @@ import server/private_rows { Private }
 import server/saved_state { Tx }
 import server/verbs { Verbs }
 import ./access { Viewer }
+import ./inputs { NoQueryString }
 import ./markup { Markup, Status }
 import ./passages
 import ./refusals
@@ -74,7 +75,13 @@ pub data NewQuery is Json {
   wording: Words?,
 } where wording != quote, "the wording must differ from the quote"
 
-fn raise(caller: SignedIn<Text>, request: Request, id: Str, new: NewQuery) -> Response {
+fn raise(
+  caller: SignedIn<Text>,
+  request: Request,
+  id: Str,
+  new: NewQuery,
+  _: NoQueryString,
+) -> Response {
   // A repeated request gets its first reply without running the change, and that reply quotes the
   // text. So the role is tested here too, in case the caller has since lost it.
   access.viewer_for(database.state(), caller, id).permit(:raise_query)
@@ -154,6 +161,7 @@ pub data QueriesReply { queries: List<QueryReply>, next: Text? }
 QueriesReply is Json { writes_null = true }
 
 fn list(caller: SignedIn<Text>, request: Request, id: Str, wanted: Wanted) -> QueriesReply {
+  inputs.check_query_string(request, takes: ["status", "waiting_for", "from", "limit"])
   database.read(request, state => read_page(state, caller, id, wanted))
 }
 
@@ -172,7 +180,13 @@ pub fn read_page(state: State, caller: SignedIn<Text>, id: Str, wanted: Wanted) 
   QueriesReply { queries: page.items, next: page.next }
 }
 
-fn show(caller: SignedIn<Text>, request: Request, id: Str, number: Int) -> QueryReply {
+fn show(
+  caller: SignedIn<Text>,
+  request: Request,
+  id: Str,
+  number: Int,
+  _: NoQueryString,
+) -> QueryReply {
   database.read(request, state => read_one(state, caller, id, number))
 }
 

@@ -6,6 +6,7 @@ import server/private_rows { Private }
 import server/saved_state { Tx }
 import server/verbs { Verbs }
 import ./access
+import ./inputs { NoQueryString }
 import ./markup { has_conflict }
 import ./queries { QueryReply }
 import ./refusals
@@ -26,6 +27,7 @@ fn reply(
   id: Str,
   number: Int,
   new: NewReply,
+  _: NoQueryString,
 ) -> Response {
   // A repeated request doesn't run the change, and its stored response quotes the text.
   access.viewer_for(database.state(), caller, id).permit(:reply)
@@ -86,7 +88,13 @@ pub data Replies { replies: List<ShownEntry> }
 pub ShownEntry is Json { writes_null = true }
 pub Replies is Json
 
-fn list(caller: SignedIn<Text>, request: Request, id: Str, number: Int) -> Replies {
+fn list(
+  caller: SignedIn<Text>,
+  request: Request,
+  id: Str,
+  number: Int,
+  _: NoQueryString,
+) -> Replies {
   database.read(request, state => read_all(state, caller, id, number))
 }
 

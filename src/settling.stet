@@ -7,7 +7,7 @@ import server/private_rows { Private }
 import server/saved_state { Tx }
 import server/verbs { Verbs }
 import ./access { Viewer }
-import ./inputs { NothingSent, Seen }
+import ./inputs { NoQueryString, NothingSent, Seen }
 import ./markup { has_conflict, Markup, Status }
 import ./pages { stored_text }
 import ./queries { QueryReply }
@@ -115,7 +115,14 @@ fn check_last_reply(state: State, viewer: Viewer, number: Int, last_reply: Int?)
 
 pub data Answer is Json { answer: Remark, last_reply: Int? }
 
-fn answer(caller: SignedIn<Text>, request: Request, id: Str, number: Int, new: Answer) -> Response {
+fn answer(
+  caller: SignedIn<Text>,
+  request: Request,
+  id: Str,
+  number: Int,
+  new: Answer,
+  _: NoQueryString,
+) -> Response {
   database.write(request, caller, (state, tx) => {
     http.json_of(200, save_answer(edit state, tx, id, number, new))
   })

@@ -5,6 +5,7 @@ import server/private_rows { Private }
 import server/saved_state { Tx }
 import server/verbs { Verbs }
 import ./access
+import ./inputs { NoQueryString }
 import ./manuscripts { whole_book }
 import ./markup { Markup }
 import ./passages
@@ -24,7 +25,13 @@ fn describe(span: Span) -> Stet { Stet { start: span.start, end: span.end } }
 pub data NewStet is Json { revision: Int, start: Offset, quote: Prose }
   where not quote.is_empty(), "the quote can't be empty"
 
-fn mark(caller: SignedIn<Text>, request: Request, id: Str, new: NewStet) -> Response {
+fn mark(
+  caller: SignedIn<Text>,
+  request: Request,
+  id: Str,
+  new: NewStet,
+  _: NoQueryString,
+) -> Response {
   database.write(request, caller, (state, tx) => Created(add(edit state, tx, id, new)).respond())
 }
 
@@ -77,7 +84,7 @@ spec fn is_marked(markup: Markup, start: Int, end: Int) -> Bool {
 
 pub data Stets is Json { revision: Int, stets: List<Stet> }
 
-fn list(caller: SignedIn<Text>, request: Request, id: Str) -> Stets {
+fn list(caller: SignedIn<Text>, request: Request, id: Str, _: NoQueryString) -> Stets {
   database.read(request, state => read_all(state, caller, id))
 }
 

@@ -5,7 +5,7 @@ import server/http { Request, Response, SignedIn }
 import server/saved_state { Tx }
 import server/verbs { Verbs }
 import ./access
-import ./inputs { NothingSent }
+import ./inputs { NoQueryString, NothingSent }
 import ./state { database, Role, Seat, State }
 
 const max_team_size = 100
@@ -23,7 +23,7 @@ pub fn add_routes(edit router: http.Router<Text>) {
 data Teammate is Json { name: Text, role: Role }
 data Team is Json { team: List<Teammate> }
 
-fn list(caller: SignedIn<Text>, id: Str) -> Team {
+fn list(caller: SignedIn<Text>, id: Str, _: NoQueryString) -> Team {
   state = database.state()
   viewer = access.viewer_for(state, caller, id)
   accounts = database.members()
@@ -44,6 +44,7 @@ fn appoint(
   id: Str,
   name: Str,
   appointment: Appointment,
+  _: NoQueryString,
 ) -> Response {
   database.write(request, caller, (state, tx) => {
     member = member_to_change(state, tx, id, name)

@@ -123,6 +123,22 @@ test "a query that's sent twice under one idempotency key is raised once" {
   })
 }
 
+test "a retry that comes days later, even after a restart, doesn't raise the query again" {
+  with_server(() => {
+    book = scenes.which_day()
+    _ = book.answer(1, "Tuesday is right")
+    scenarios.wait(25h)
+    retried = book.ask_which_day()
+    expect retried.status() == 201 and retried.int_at("number") == 1
+
+    scenarios.kill()
+    scenarios.start([])
+    scenarios.wait(6 * 24h + 23h - 25h)
+    expect book.ask_which_day().status() == 201 and book.ask_which_day().body == retried.body
+    expect book.listed("") == [1] and book.collect().status() == 200
+  })
+}
+
 test "a repeat doesn't show a query's words to someone who is no longer an editor" {
   with_server(() => {
     book = new_book("one")

@@ -179,6 +179,44 @@ test "whatever fails, a write is done whole or not at all, and is kept if it was
   })
 }
 
+type SecondsInAWeek = Int where 0 <= it < 7 * 24 * 3_600
+
+// Makes every kind of write, and then retries each after `delay` and again as the week ends.
+fn expect_retries_to_do_nothing(delay: Duration, restarts: Bool) {
+  team = new_book("")
+  books = Write.all.map(_ => queried_book(team))
+  uploader = team.author.with_header("idempotency-key", "upload")
+  week_ends = Clock.now() + 7 * 24h
+  first = send_every_write(books, uploader)
+  expect first.all(reply => reply.0 < 300)
+  done = (books.map(contents), uploader.get("/manuscripts").body)
+
+  for due in [min(Clock.now() + delay, week_ends - 10s), week_ends - 5s] {
+    scenarios.wait(due - Clock.now())
+    if restarts {
+      scenarios.power_loss()
+      scenarios.start([])
+    }
+
+    expect send_every_write(books, uploader) == first
+    expect (books.map(contents), uploader.get("/manuscripts").body) == done
+  }
+}
+
+// Each write goes to a book of its own. Returns each reply's status and body.
+fn send_every_write(books: [scenes.Book], uploader: scenarios.TestClient) -> List<(Int, Text)> {
+  replies =
+    Write.all.map(write => send(books[Int(write)], write)) + [scenes.upload(uploader, "one")]
+  replies.map(reply => (reply.status(), reply.body))
+}
+
+test "any write that's retried within seven days is done once" (
+  delay: SecondsInAWeek,
+  restarts: Bool,
+) {
+  with_server(() => expect_retries_to_do_nothing(Duration.from_seconds(delay), restarts))
+}
+
 test "whatever fails as an edit is accepted, the revision before it can still be queried" {
   set_time_limit(5m)
   with_server(() => {

@@ -28,6 +28,7 @@
 15. If I say which entry I last read, I never settle a query that has a later one, even when requests
     arrive together.
 16. No route for manuscripts says yes while ignoring a name in my query string.
+17. A write that's retried under its key within seven days is done once, even across a restart.
 
 ## Other rules
 - A manuscript with no queries can be collected at once.
@@ -58,6 +59,8 @@
   made an editor again, they can withdraw their own again.
 - Someone who is no longer an editor is refused even if they repeat an earlier request to raise,
   reply to or withdraw a query under its `idempotency-key`.
+- A retry doesn't extend its key's seven days. Someone has up to 700,000 keys at once, which is 100,000
+  a day, and another gets 429.
 - A reply is judged in this order: wording that's the same as the quote, `already_settled`, a
   conflict, `too_many_replies`. A field that's null counts as left out.
 - The query as raised isn't one of the editors' 20 replies, and a refused reply doesn't count.

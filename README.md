@@ -68,7 +68,11 @@ Whoever uploads a manuscript is its author. Below, `…` is `/manuscripts/ID`.
 | `GET …/stets` | author, editor | Each stet's `start` and `end` now |
 
 The lists of manuscripts and queries come in pages: pass a reply's `next` as `?from=`, with a `limit`
-of up to 200. Send an `idempotency-key` header to make a write to a manuscript safe to retry.
+of up to 200.
+
+Send an `idempotency-key` header to make a write to a manuscript safe to retry. **A key lasts seven
+days from the first request,** even across a restart, and a retry after that is a new request. A retry
+gets the first reply, or 409 `already_done` if that had over 2,000 bytes and memory was half full.
 
 Where the table says "No body", `{}` will do too. Any other body gets 400 (or 413 past 160,000
 bytes). A field in it gets `unknown_name`, with its name in `field`. Accept and reject are as strict
@@ -196,6 +200,7 @@ written, starting from an empty folder.
 - That whoever can sign up can be put on a team by their name.
 - That on the whole server nothing an outsider is sent depends on whether a book exists, and nothing
   a waiting typesetter is sent depends on its words.
+- That a write that's retried under its key within seven days is done once.
 - Requests that arrive together, and that each write to a manuscript is saved whole or not at all,
   and outlasts crashes and disk faults once it's acknowledged.
 

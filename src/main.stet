@@ -74,6 +74,15 @@ claim never uses members.sign_up_with_identity
 claim never uses password_reset.invite
 claim never uses password_reset.invite_by_hand
 
+const retry_days = 7
+
+// The library limits how many keys a caller has at once. Since they last longer than its usual day,
+// that limit has to grow with them, or a caller could make fewer writes.
+const store_options = saved_state.Options {
+  idempotency_key_ttl: retry_days * 24h,
+  max_idempotency_keys_per_caller: retry_days * 100_000,
+}
+
 fn add_routes(edit router: http.Router<Text>) {
   accounts.add_routes(edit router)
   manuscripts.add_routes(edit router)
@@ -100,7 +109,7 @@ fn main() {
 
   // Check the settings first, since opening the data may upgrade it, and that can't be undone.
   http_config.validate(host)
-  with settings.Given = settings.give(code), saved_state.Store = database.open() {
+  with settings.Given = settings.give(code), saved_state.Store = database.open(store_options) {
     cores.each(config.core_count(port), _ => {
       http.serve(
         host,

@@ -56,3 +56,72 @@ test "a `next` still works once the book that it follows has left the list" {
       == paths.filter(path => path != left)
   })
 }
+
+// A paged list, as one member asks for it. `field` is where a page has its items.
+data Listing { client: scenarios.TestClient, path: Text, field: Text }
+
+// Two members' lists of the same three books, and two of those books' lists of three queries.
+fn listings() -> List<Listing> {
+  book = which_day()
+  (sequel, _) = (sequel_to(book), sequel_to(book))
+  for queried in [book, book, sequel, sequel, sequel] { _ = queried.ask("Tuesday") }
+  [
+    Listing { client: book.author, path: "/manuscripts", field: "manuscripts" },
+    Listing { client: book.editor, path: "/manuscripts", field: "manuscripts" },
+    Listing { client: book.editor, path: "{book.path}/queries", field: "queries" },
+    Listing { client: book.editor, path: "{sequel.path}/queries", field: "queries" },
+  ]
+}
+
+fn Listing.page(self, from: Str, limit: Int) -> Reply {
+  @client.get("{@path}?limit={limit}&from={from.percent_encode()}")
+}
+
+// The cursor for each item: "", and then every `next` that the list gives out.
+fn Listing.cursors(self) -> List<Text> {
+  ["", @page("", 1).text_at("next"), @page("", 2).text_at("next")]
+}
+
+// A `from` either begins the page at its own item, or is refused.
+fn Listing.expect_to_heed(self, from: Str) {
+  reply = @page(from, 3)
+  index = @cursors().find(from) else return expect_bad_from(reply)
+  expect reply.int_at("{@field}.size") == 3 - index and reply.json_at("next") == "null"
+  expect reply.json_at("{@field}.0") == @page("", 3).json_at("{@field}.{index}")
+}
+
+test "each list takes its own cursors, and no other list's" {
+  with_server(() => {
+    lists = listings()
+    cursors = lists.flat_map(list => list.cursors())
+    expect Set.of(cursors).size == 1 + 2 * lists.size
+    for list in lists {
+      for from in cursors { list.expect_to_heed(from) }
+    }
+  })
+}
+
+// This puts drawn text in place of a drawn part of a good cursor, which may be none or all of it.
+test "no list ignores a `from` that's made up or damaged" (at: u8, removed: u8, added: Text) {
+  with_server(() => {
+    for list in listings() {
+      good = list.cursors()[1]
+      cut = Int(at) % (good.size + 1)
+      rest = good[min(cut + removed, good.size)..]
+      list.expect_to_heed("{good[..cut]}{added}{rest}")
+      list.expect_to_heed(added)
+    }
+  })
+}
+
+test "that holds wherever a cursor is cut short, or has a character lost or changed" {
+  with_server(() => {
+    for list in listings() {
+      good = list.cursors()[1]
+      for at in 0..good.size {
+        list.expect_to_heed(good[..at])
+        for added in ["", "2", "A"] { list.expect_to_heed("{good[..at]}{added}{good[at + 1..]}") }
+      }
+    }
+  })
+}

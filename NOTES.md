@@ -27,7 +27,7 @@
 14. Raising a query or marking a stet never changes my text or its revision.
 15. If I say which entry I last read, I never settle a query that has a later one, even when requests
     arrive together.
-16. No route for manuscripts says yes while ignoring a name in my query string.
+16. No route for manuscripts says yes while ignoring a name in my query string, or my `from`.
 17. A write that's retried under its key within seven days is done once, even across a restart.
 
 ## Other rules
@@ -71,5 +71,8 @@
   too high. The author's own replies count as entries. One that doesn't fit in 64 bits gets 400.
 - A name in a query string is matched exactly, once it's percent-decoded, and the first unknown one is
   reported. It's judged after the body and the values of known names, and before the caller's role.
+- Each member's list of manuscripts is a list of its own, and a book's list of queries is one list for
+  its whole team. A `from` is judged after the caller's role. It never expires and isn't secret: one
+  that's built just as the service would build it is taken, and the page begins where it says.
 - Another editor's replies don't stop a query from being withdrawn.
 - Queries, replies, answers, manuscripts and accounts can't be deleted.

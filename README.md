@@ -68,7 +68,10 @@ Whoever uploads a manuscript is its author. Below, `…` is `/manuscripts/ID`.
 | `GET …/stets` | author, editor | Each stet's `start` and `end` now |
 
 The lists of manuscripts and queries come in pages: pass a reply's `next` as `?from=`, with a `limit`
-of up to 200.
+of up to 200. A page of large items can be shorter, so go on until `next` is null. A `next` keeps
+working after a restart, with another `limit` or filter, and when the item that it follows has left
+the list. An empty `from` is the first page. One that's made up, damaged or from another list gets
+400 `bad_request`, with "from" in `field`.
 
 Send an `idempotency-key` header to make a write to a manuscript safe to retry. **A key lasts seven
 days from the first request,** even across a restart, and a retry after that is a new request. A retry
@@ -189,7 +192,7 @@ written, starting from an empty folder.
 **Also only tested:**
 - That each route reads its request rightly, including `offer` and `last_reply`, passes it to the
   proved code and sends back the result.
-- What the lists of manuscripts, queries, stets and people hold.
+- What the lists of manuscripts, queries, stets and people hold, and that a bad `from` is refused.
 - Which refusal a query, a stet, a reply, an accept, a reject, an answer or a withdrawal gets, when
   it's refused.
 - That an upload or a change to the team is taken when it should be, and their quotas.

@@ -6,6 +6,7 @@ import server/private_rows { Private }
 import server/saved_state { Tx }
 import server/verbs { Verbs }
 import ./access { Viewer }
+import ./cursors
 import ./inputs { NoQueryString }
 import ./markup { Markup }
 import ./pages { stored_text }
@@ -71,13 +72,16 @@ fn list(caller: SignedIn<Text>, request: Request, wanted: Wanted) -> Summaries {
   claim never uses access.Viewer.open except [access.title, access.progress]
 
   inputs.check_query_string(request, takes: ["from", "limit"])
+  list_name = "manuscripts of {caller.id}"
+  last_id = cursors.follows<Text>(list_name, wanted.from, id => id)
   database.read(request, state => {
-    seats = state.seats.all_with_key(it => it.member, caller.id)
-    page = seats.page(wanted.from, wanted.limit, ((id, _), _) => {
+    seats = state.seats.all_with_key(it => it.member, caller.id).after(last_id)
+    page = seats.page("", wanted.limit, ((id, _), _) => {
       summary(state, access.viewer_for(state, caller, id))
     })
 
-    Summaries { manuscripts: page.items, next: page.next }
+    next = cursors.next(list_name, page, book => book.id)
+    Summaries { manuscripts: page.items, next }
   })
 }
 

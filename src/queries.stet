@@ -5,6 +5,7 @@ import server/private_rows { Private }
 import server/saved_state { Tx }
 import server/verbs { Verbs }
 import ./access { Viewer }
+import ./cursors
 import ./inputs { NoQueryString }
 import ./markup { Markup, Status }
 import ./passages
@@ -168,7 +169,10 @@ fn list(caller: SignedIn<Text>, request: Request, id: Str, wanted: Wanted) -> Qu
 pub fn read_page(state: State, caller: SignedIn<Text>, id: Str, wanted: Wanted) -> QueriesReply {
   viewer = access.viewer_for(state, caller, id)
   markup = access.markup(state, viewer, :read_markup)
-  page = state.queries.all().under(id).page(wanted.from, wanted.limit, ((_, number), _) => {
+  list_name = "queries on {id}"
+  last_number = cursors.follows(list_name, wanted.from, key => key.to_int()) else 0
+  rest = state.queries.all().under(id).after((id, last_number))
+  page = rest.page("", wanted.limit, ((_, number), _) => {
     if wanted.status is some(status) and markup.marks[number - 1].status != status { return none }
     if wanted.waiting_for is some(side) and waiting_for(state, viewer, markup, number) != side {
       return none
@@ -177,7 +181,8 @@ pub fn read_page(state: State, caller: SignedIn<Text>, id: Str, wanted: Wanted) 
     describe(state, viewer, markup, number)
   })
 
-  QueriesReply { queries: page.items, next: page.next }
+  next = cursors.next(list_name, page, query => "{query.number}")
+  QueriesReply { queries: page.items, next }
 }
 
 fn show(

@@ -1,10 +1,5 @@
 # Notes
 
-## Open question
-- What should become of a query or a stet from an earlier revision, if an edit since then changed
-  its own words or inserted at its very place? The ticket only speaks of edits elsewhere. It still
-  gets `stale_revision`, since it couldn't point at the words that its sender saw (rule 1).
-
 ## Rules that must always hold
 1. My query keeps pointing at the same words, however the passages before it grow or shrink.
 2. Words that I marked stet, and wording that I accepted, are never changed by another edit, even
@@ -29,6 +24,9 @@
     arrive together.
 16. No route for manuscripts says yes while ignoring a name in my query string, or my `from`.
 17. A write that's retried under its key within seven days is done once, even across a restart.
+18. A query or a stet from an earlier revision gets `stale_revision` if an edit since then changed its
+    own words or inserted at its very place. That includes an insertion that a deletion had brought to
+    that place, which isn't "another part of the book" in rule 13.
 
 ## Other rules
 - A manuscript with no queries can be collected at once.

@@ -106,7 +106,8 @@ the query's span takes in the new wording, and it can then no longer be accepted
 `quote` as they were then. The reply gives its place in the latest text. If that revision didn't have
 the quote at `start`, it gets `wrong_quote`. It only gets `stale_revision` if:
 - An edit that was accepted since then overlaps the quote, or inserted text at the very place that an
-  empty quote names. An edit that only touches its edge does no harm.
+  empty quote names, even if it was a deletion that brought the two together. An edit that only
+  touches its edge does no harm.
 - The revision is negative, or the book hasn't reached it.
 - The revision was already out of date when the service was upgraded to keep a record of edits.
 

@@ -117,6 +117,24 @@ test "a revision that the book never had, a miscount and words that were edited 
   })
 }
 
+test "a query or a stet on a passage that has since been edited is stale" {
+  with_server(() => {
+    book = scenes.which_day()
+    expect book.accept(1).status() == 200
+    expect refusal(raise(book, 0, 21, "She left on Tuesday.")) == "409 stale_revision"
+    expect refusal(stet(book, 0, 21, "She left on Tuesday.")) == "409 stale_revision"
+  })
+}
+
+test "so is a place to insert, once a deletion has brought an insertion there" {
+  with_server(() => {
+    book = new_book("One. Two. Three.")
+    _ = (raise(book, 0, 5, "Two. ", ""), raise(book, 0, 10, "", "New. "))
+    expect book.accept(1).status() == 200 and book.accept(2).status() == 200
+    expect refusal(raise(book, 0, 5, "")) == "409 stale_revision"
+  })
+}
+
 test "one book's edits don't move another's queries" {
   with_server(() => {
     (_, other) = (stormy_night(), new_book("It was a dark night.", team: "other"))

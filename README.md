@@ -38,6 +38,33 @@ call $ann POST $book/queries/2/accept '{"offer":1}'
 call $ty GET $book                      # "It was a stormy night. She left on Monday."
 ```
 
+## Memory
+Every book is kept in memory, and none can be deleted. `STET_MEMORY` sets the limit, as in
+`STET_MEMORY=1G tmp/main`. Without it, that's the container's limit or the machine's whole memory.
+
+**Give it 300 MB, plus 10 MB for each book of 4 MB, or 2.5 MB for each of 600 KB** (a novel of about
+100,000 words).
+
+| `STET_MEMORY` | Choose it for this many 4 MB books | Or this many of 600 KB | Requests began to fail at |
+|-|-|-|-|
+| `500M` | 20 | 80 | 80 of 4 MB, or 544 of 600 KB |
+| `1G` | 70 | 280 | 170, or 1,139 |
+| `2G` | 170 | 680 | 346, or 2,307 |
+
+Each choice was measured on the built server, with 100 settled queries on every book. Each query had a
+question and a note of 200 bytes, and every write had an `idempotency-key`. After a restart it served
+eight readers at once, an accept, a login and the largest upload. The last column is for books with
+one query each, so don't plan on it. A query like those takes about 3 KB while its keys last, so add
+7 MB for every 1,000 more. Long threads take far more (see Limits, below).
+
+**If memory fills,** writes get 507, 503 or 500, and a large book can get 503 even when it's only read.
+Signing up can fail too. With `200M`, that began at about 30 books of 4 MB. The log warns earlier, with
+"half of memory is used". Nothing that was saved is lost, but a restart alone won't help. To recover:
+1. Stop the service, and start it on the same `DATA` with a larger `STET_MEMORY`, chosen as above. The
+   machine or container has to have that much.
+2. Retry each write that failed, under its `idempotency-key`. If it had none, look first, since one
+   that got a 500 or a 503 may have been saved.
+
 ## Routes
 `POST /join` and `POST /login` take `{name, password}` and return a bearer `token`, which
 `POST /logout` ends. While `JOIN_CODE` is set, `/join` also needs exactly that text as `code`, or it

@@ -85,7 +85,7 @@ fn main() {
   withdrawal = send(editor, "POST", "/manuscripts/{id}/queries/{rivals + 1}/withdraw")
   check(withdrawal == 200, "the withdrawal was refused")
 
-  last = json.object().put("offer", most_replies).finish()
+  last = json.object().put("offer", most_replies).put("last_reply", most_replies).finish()
   statuses = tasks.map_index(
     rivals,
     i => send(author, "POST", "/manuscripts/{id}/queries/{i + 1}/accept", last),

@@ -10,6 +10,15 @@ test "an email address is refused as a name, and gets no account" {
   })
 }
 
+test "a member has 20 tokens, and another login ends the least recently used" {
+  with_server(() => {
+    first = scenes.sign_up("cy")
+    later = List.filled_by(20, _ => scenes.log_in("cy"))
+    expect first.get("/manuscripts").status() == 401
+    for session in later { expect session.get("/manuscripts").status() == 200 }
+  })
+}
+
 // Returns whether the name gets an account. If it does, that account has to be of use: the author
 // can put it on the book by that name, and take it off again.
 fn joins_team_as(book: Book, name: Str) -> Bool {

@@ -90,6 +90,18 @@ fn Listing.expect_to_heed(self, from: Str) {
   expect reply.json_at("{@field}.0") == @page("", 3).json_at("{@field}.{index}")
 }
 
+test "each list takes a `limit` from 1 to 200" {
+  with_server(() => {
+    for list in listings() {
+      for limit in [1, 200] { expect list.page("", limit).status() == 200 }
+      for limit in [0, 201] {
+        refused = list.page("", limit)
+        expect refusal(refused) == "400 bad_request" and refused.text_at("field") == "limit"
+      }
+    }
+  })
+}
+
 test "each list takes its own cursors, and no other list's" {
   with_server(() => {
     lists = listings()

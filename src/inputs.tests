@@ -23,3 +23,16 @@ test "a name in a query string is refused if the route doesn't take it" {
     expect book.listed("status=open&waiting_for=author&limit=1&from=") == [1]
   })
 }
+
+test "a list judges its `limit`, then unknown names, then the caller's role, and then its `from`" {
+  with_server(() => {
+    book = which_day()
+    queries = "{book.path}/queries"
+    for (client, status) in [(book.typesetter, 403), (scenes.sign_up("bo"), 404)] {
+      expect refusal(client.get("{queries}?state=open")) == "400 unknown_name"
+      both = client.get("{queries}?limit=0&state=open")
+      expect refusal(both) == "400 bad_request" and both.text_at("field") == "limit"
+      expect client.get("{queries}?from=51").status() == status
+    }
+  })
+}

@@ -48,6 +48,22 @@ test "an accept names both the latest offer and the latest entry" {
   })
 }
 
+test "an accept that was refused as stale is judged afresh under its key, and is then done once" {
+  with_server(() => {
+    book = which_day()
+    retrying = Book { ..book, author: book.author.with_header("idempotency-key", "a") }
+    expect refusal(settle(retrying, "accept", `{"last_reply":1}`)) == "409 stale_reply"
+    expect book.note(book.editor, 1, "The year is wrong too").status() == 201
+    for _ in 0..2 {
+      expect settle(retrying, "accept", `{"last_reply":1}`).status() == 200
+    }
+
+    collected = book.collect()
+    expect collected.int_at("revision") == 1
+    expect collected.text_at("text") == "It was a dark night. She left on Monday."
+  })
+}
+
 test "last_reply isn't checked if it's left out or null" {
   body = each(`{"answer":"No."}`, `{"answer":"No.","last_reply":null}`)
   with_server(() => {

@@ -123,6 +123,16 @@ test "a query that's sent twice under one idempotency key is raised once" {
   })
 }
 
+test "a key that's sent again with other wording is refused, and the first query stands" {
+  with_server(() => {
+    book = scenes.which_day()
+    query = `{"revision":0,"start":33,"quote":"Tuesday","question":"Which day?","wording":"Friday"}`
+    again = book.editor.with_header("idempotency-key", "k").post("{book.path}/queries", query)
+    expect refusal(again) == "409 key_reused"
+    expect book.listed("") == [1] and book.query(1).text_at("wording") == "Monday"
+  })
+}
+
 test "a retry that comes days later, even after a restart, doesn't raise the query again" {
   with_server(() => {
     book = scenes.which_day()

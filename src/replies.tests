@@ -82,6 +82,26 @@ test "on each query the author has 20 replies, and the editors 20 between them" 
   })
 }
 
+// Returns how ed is refused on query 1 for wording that's its quote, other wording and a note.
+fn three_refusals(book: scenes.Book) -> List<Text> {
+  ed = book.editor
+  [book.offer(ed, 1, "Tuesday"), book.offer(ed, 1, "Friday"), book.note(ed, 1, "Well?")].map(
+    refusal
+  )
+}
+
+test "a reply is judged by its wording, then the query's status, then conflicts, then the limit" {
+  with_server(() => {
+    book = scenes.which_day()
+    for _ in 0..20 { expect book.note(book.editor, 1, "Well?").status() == 201 }
+    expect book.stet("Tuesday").status() == 201
+    expect three_refusals(book) == ["400 bad_request", "409 overlaps_stet", "409 too_many_replies"]
+
+    expect book.reject(1).status() == 200
+    expect three_refusals(book) == ["400 bad_request", "409 already_settled", "409 already_settled"]
+  })
+}
+
 test "replies that arrive together are all kept, up to the limit" {
   with_server(() => {
     (book, flo) = tuesday()

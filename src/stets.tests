@@ -21,6 +21,21 @@ test "an edit that overlaps a stet is refused, and its query stays open" {
   })
 }
 
+test "an edit that overlaps both a stet and an accepted edit is refused for the stet" {
+  with_server(() => {
+    book = scenes.which_day()
+    expect book.suggest("She left on Tuesday.", "She stayed.").int_at("start") == 21
+    expect book.accept(1).status() == 200
+    expect refusal(book.accept(2)) == "409 overlaps_edit"
+    expect book.stet("She").int_at("start") == 21
+    expect refusal(book.accept(2)) == "409 overlaps_stet"
+
+    query = book.query(2)
+    expect query.text_at("status") == "open" and query.text_at("quote") == "She left on Tuesday."
+    expect (query.int_at("start"), query.int_at("end")) == (21, 40)
+  })
+}
+
 test "a stet moves with its words, and edits may touch it" {
   with_server(() => {
     book = new_book("one two three")

@@ -1,4 +1,6 @@
 // The stored data, and the rules that every change to it has to pass.
+part state/terms, state/revision_lemmas
+
 import server/private_rows { Private }
 import server/saved_state { Tx }
 import server/store
@@ -325,155 +327,6 @@ fn adds_only_open_marks(before: Markup, after: Markup) -> Bool {
   every index, mark in after.marks {
     index < before.marks.size or (mark.status is :open and not mark.is_overtaken)
   }
-}
-
-// A manuscript's rows, as claims see them.
-pub spec fn State.title(self, id: Str) -> Text? { @titles.row(id)?.read(private_rows.read_as(id)) }
-
-pub spec fn State.markup(self, id: Str) -> Markup? {
-  @markups.row(id)?.read(private_rows.read_as(id))
-}
-
-pub spec fn State.query(self, id: Str, number: Int) -> Query? {
-  @queries.row((id, number))?.read(private_rows.read_as(id))
-}
-
-pub spec fn State.answer(self, id: Str, number: Int) -> Text? {
-  @answers.row((id, number))?.read(private_rows.read_as(id))
-}
-
-pub spec fn State.replies(self, id: Str, number: Int) -> [Frozen<Entry>] {
-  thread = @threads.row((id, number))?.read(private_rows.read_as(id)) else return []
-  thread.replies
-}
-
-// The wording of one of a query's entries, if it has such an entry and that's an offer.
-pub spec fn State.offered(self, id: Str, number: Int, entry: Int) -> Text? {
-  if entry == 0 {
-    @query(id, number)?.wording
-  } else {
-    @replies(id, number).get(entry - 1)?.wording
-  }
-}
-
-// The number of a query's last reply that has wording, or else 0.
-pub spec fn State.last_offer(self, id: Str, number: Int) -> Int {
-  last_with_wording(@replies(id, number))
-}
-
-spec fn last_with_wording(replies: [Frozen<Entry>]) -> Int {
-  claim 0 <= result <= replies.size and (result == 0 or replies[result - 1].wording is not none)
-  claim every index in result..replies.size { replies[index].wording is none }
-
-  last = replies.last() else return 0
-  if last.wording is not none {
-    replies.size
-  } else {
-    last_with_wording(replies[..replies.size - 1])
-  }
-}
-
-// What `last_offer` means to a reader: each offer replaces the one before, and a note doesn't.
-pub proof fn no_offer_comes_later(state: State, id: Str, number: Int, entry: Int) {
-  claim if state.offered(id, number, entry) is not none {
-    entry <= state.last_offer(id, number) and state.wording(id, number) is not none
-  }
-}
-
-pub spec fn State.wording(self, id: Str, number: Int) -> Text? {
-  @offered(id, number, @last_offer(id, number))
-}
-
-pub spec fn State.has_open_query(self, id: Str) -> Bool {
-  @markup(id) is some(saved) and any mark in saved.marks { mark.status is :open }
-}
-
-pub spec fn State.edit_to(self, id: Str, revision: Int) -> Edit? {
-  @edits.row((id, revision))?.read(private_rows.read_as(id))
-}
-
-// Whether every edit that leads from one revision to another is on record.
-pub spec fn State.has_edits(self, id: Str, from: Int, to: Int) -> Bool {
-  from <= to and every revision in from..to { @edit_to(id, revision) is not none }
-}
-
-pub spec fn State.edits_between(self, id: Str, from: Int, to: Int) -> [Edit] {
-  range_list(from, to).filter_map(revision => @edit_to(id, revision))
-}
-
-// Where the latest text has the words that a client names, if they can be followed there.
-pub spec fn State.place(self, id: Str, revision: Int, start: Int, quote: Str) -> Int? {
-  latest = try @markup(id)?.revision
-  if not @has_edits(id, revision, latest) { return none }
-  place_of(stored_text(@pages, id), @edits_between(id, revision, latest), start, quote.bytes)
-}
-
-// Words that are named in the latest revision are found just where they're said to be.
-pub proof fn latest_words_are_found(state: State, id: Str, revision: Int, start: Int, quote: Str) {
-  require state.markup(id)?.revision == revision
-
-  claim state.place(id, revision, start, quote)
-    == if has_quote(stored_text(state.pages, id), start, quote.bytes) { some(start) } else { none }
-}
-
-// Words that were named in any revision so far are found after an edit exactly when they were found
-// before it and it was elsewhere. They've then moved as a query on them would have.
-pub proof fn edit_elsewhere_costs_nothing(
-  before: State,
-  after: State,
-  id: Str,
-  index: Int,
-  revision: Int,
-  start: Int,
-  quote: Str,
-) {
-  // `State.rules` shows all this of every change that accepts the query at `index`.
-  require before.markup(id) is some(was)
-    and after.markup(id) is some(now)
-    and was.marks.get(index)?.status == :open
-    and now.marks.get(index)?.status == :accepted
-    and now.revision == was.revision + 1
-    and saves_exact_edit(before, after, id, index)
-    and (every earlier in revision..was.revision {
-      after.edit_to(id, earlier) == before.edit_to(id, earlier)
-    })
-    and revision <= was.revision
-
-  claim before.markup(id)?.marks.get(index)?.span is some(edited)
-    and before.wording(id, index + 1) is some(wording)
-    and after.place(id, revision, start, quote)
-      == if before.place(id, revision, start, quote) is some(at)
-          and is_elsewhere(edited, at, at + quote.size) {
-            some(shifted(edited, wording.size, at, at + quote.size))
-          } else {
-            none
-          }
-
-  latest = before.markup(id)?.revision else return
-  wording = before.wording(id, index + 1) else return
-  made = after.edit_to(id, latest) else return
-  since = before.edits_between(id, revision, latest)
-  same_edits(before, after, id, revision, latest)
-  prove after.edits_between(id, revision, latest + 1)
-    == after.edits_between(id, revision, latest) + [made]
-  history.one_more_edit(
-    stored_text(before.pages, id),
-    stored_text(after.pages, id),
-    since,
-    made,
-    wording.bytes,
-    start,
-    quote.bytes,
-  )
-}
-
-proof fn same_edits(a: State, b: State, id: Str, from: Int, to: Int) {
-  require from <= to,
-    every revision in from..to { a.edit_to(id, revision) == b.edit_to(id, revision) }
-  claim a.edits_between(id, from, to) == b.edits_between(id, from, to)
-  decreases to - from
-
-  if from < to { same_edits(a, b, id, from, to - 1) }
 }
 
 // A manuscript's stet words and accepted wording are the same after a change as before it.

@@ -1,19 +1,13 @@
 import server/scenarios { Reply, kill, start }
-import ./scenes { Book, refusal, set_role, upload, which_day, with_server }
+import ./scenes { Book, refusal, which_day, with_server }
 
 with scenarios
+
+const sequel_text = "She came back on Tuesday."
 
 fn expect_bad_from(reply: Reply) {
   expect reply.status() == 400
   expect refusal(reply) == "400 bad_request" and reply.text_at("field") == "from"
-}
-
-// Gives the same people another book.
-fn sequel_to(book: Book) -> Book {
-  path = "/manuscripts/{upload(book.author, "She came back on Tuesday.").text_at("id")}"
-  expect set_role(book.author, path, "ed", "editor").status() == 204
-  expect set_role(book.author, path, "ty", "typesetter").status() == 204
-  Book { ..book, path }
 }
 
 test "a good `from` keeps its place, and a bad one doesn't give the first page" {
@@ -32,7 +26,7 @@ test "a good `from` keeps its place, and a bad one doesn't give the first page" 
     for path in [
       "{book.path}/queries?from=51",
       "{book.path}/queries?from={next[..next.size - 1]}",
-      "{sequel_to(book).path}/queries?from={next}",
+      "{book.sequel(sequel_text).path}/queries?from={next}",
       "/manuscripts?from={next}",
     ] {
       expect_bad_from(book.editor.get(path))
@@ -43,7 +37,7 @@ test "a good `from` keeps its place, and a bad one doesn't give the first page" 
 test "a `next` still works once the book that it follows has left the list" {
   with_server(() => {
     book = which_day()
-    paths = [copy book.path, sequel_to(book).path]
+    paths = [copy book.path, book.sequel(sequel_text).path]
     first = book.typesetter.get("/manuscripts?limit=1")
     left = "/manuscripts/{first.text_at("manuscripts.0.id")}"
     expect book.author.delete("{left}/team/ty").status() == 204
@@ -63,7 +57,7 @@ data Listing { client: scenarios.TestClient, path: Text, field: Text }
 // Two members' lists of the same three books, and two of those books' lists of three queries.
 fn listings() -> List<Listing> {
   book = which_day()
-  (sequel, _) = (sequel_to(book), sequel_to(book))
+  (sequel, _) = (book.sequel(sequel_text), book.sequel(sequel_text))
   for queried in [book, book, sequel, sequel, sequel] { _ = queried.ask("Tuesday") }
   [
     Listing { client: book.author, path: "/manuscripts", field: "manuscripts" },

@@ -1,8 +1,7 @@
 // Queries and stets that are sent from a copy of the text that has since been edited.
-import json
 import tasks
 import server/scenarios { Reply, kill, start }
-import ./scenes { Book, new_book, refusal, with_server }
+import ./scenes { Book, new_book, passage, refusal, with_server }
 
 with scenarios
 
@@ -11,10 +10,6 @@ fn stormy_night() -> Book {
   book = new_book("It was a dark night. She left on Tuesday.")
   expect book.suggest("dark", "stormy").status() == 201 and book.accept(1).status() == 200
   book
-}
-
-fn passage(revision: Int, at: Int, quote: Str) -> json.Writer {
-  json.object().put("revision", revision).put("start", at).put("quote", quote)
 }
 
 fn raise(book: Book, revision: Int, at: Int, quote: Str, wording: Text? = none) -> Reply {

@@ -1,8 +1,7 @@
-import json
 import tasks
 import server/scenarios { Reply, anonymous, as_user, checkpoint, start, stored_rows }
 import ./main
-import ./scenes { log_in, refusal, send_login, sign_up, with_server }
+import ./scenes { log_in, login_fields, refusal, send_login, sign_up, with_server }
 
 with scenarios
 
@@ -10,10 +9,6 @@ const press_code = "galley-proof-27"
 
 fn with_code(code: Str, scene: fn()) {
   scenarios.run(main.main, settings: ["JOIN_CODE={code}"], scene)
-}
-
-fn login_fields(name: Str) -> json.Writer {
-  json.object().put("name", name).put("password", "a long password")
 }
 
 fn join(name: Str, code: Str) -> Reply {

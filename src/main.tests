@@ -75,10 +75,8 @@ test "nobody outside the team can tell that a manuscript exists" {
 
 // Makes a book whose every word depends on `plot`, with each kind of query and two still open.
 fn edit_a_book(team: scenes.Book, plot: Str) -> scenarios.Reply {
-  uploaded = scenes.upload(team.author, "{plot} one two three")
-  book = scenes.Book { ..team, path: "/manuscripts/{uploaded.text_at("id")}" }
+  book = team.sequel("{plot} one two three", has_typesetter: false)
   expect [
-    set_role(book.author, book.path, book.editor.name, "editor"),
     book.suggest("one", "1 {plot}"),
     book.accept(1),
     book.ask("two"),
@@ -90,7 +88,7 @@ fn edit_a_book(team: scenes.Book, plot: Str) -> scenarios.Reply {
     book.offer(book.editor, 4, "3 {plot}"),
     set_role(book.author, book.path, book.typesetter.name, "typesetter"),
   ].all(reply => reply.status() < 300)
-  uploaded
+  book.uploaded
 }
 
 // The two worlds have different texts, quotes, wordings and answers, of different lengths.
@@ -107,7 +105,7 @@ test "while a query is open, nothing that a typesetter is sent depends on the bo
 
     // A guess at the text, which is right in only one world, mustn't be confirmed.
     path = "/manuscripts/{uploaded.text_at("id")}"
-    guess = json.object().put("revision", 1).put("start", 0).put("quote", "butler")
+    guess = scenes.passage(1, 0, "butler")
     _ = team.typesetter.post("{path}/stets", (copy guess).finish())
     _ = team.typesetter.post("{path}/queries", guess.put("question", "Who?").finish())
     _ = team.typesetter.post("{path}/queries/3/replies", `{"wording":"butler"}`)
@@ -125,7 +123,7 @@ type Write = raise | reply | accept | reject | answer | withdraw | stet | appoin
 fn send(book: scenes.Book, write: Write) -> scenarios.Reply {
   author = book.author.with_header("idempotency-key", book.path)
   editor = book.editor.with_header("idempotency-key", book.path)
-  passage = json.object().put("revision", 0).put("start", 4).put("quote", "two")
+  passage = scenes.passage(0, 4, "two")
   match write {
     :raise => editor.post("{book.path}/queries", passage.put("question", "Why?").finish())
     :reply => book.offer(editor, 1, "uno")
@@ -141,9 +139,7 @@ fn send(book: scenes.Book, write: Write) -> scenarios.Reply {
 
 // Gives the same people another book, with one open query.
 fn queried_book(team: scenes.Book) -> scenes.Book {
-  id = scenes.upload(team.author, "one two").text_at("id")
-  book = scenes.Book { ..team, path: "/manuscripts/{id}" }
-  expect set_role(book.author, book.path, book.editor.name, "editor").status() == 204
+  book = team.sequel("one two", has_typesetter: false)
   expect book.suggest("one", "1").status() == 201
   book
 }

@@ -79,8 +79,8 @@ test "a typesetter gets the text only while no query is open" {
 test "one book's open query doesn't hold up another" {
   with_server(() => {
     book = new_book("one")
-    sequel = scenes.Book { ..book, path: "/manuscripts/{upload(book.author, "two").text_at("id")}" }
-    _ = (scenes.set_role(book.author, sequel.path, "ty", "typesetter"), book.ask("one"))
+    sequel = book.sequel("two")
+    _ = book.ask("one")
     expect sequel.collect().text_at("text") == "two"
   })
 }

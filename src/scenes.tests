@@ -12,9 +12,12 @@ pub fn log_in(name: Str) -> TestClient { enter("/login", name) }
 
 fn enter(path: Str, name: Str) -> TestClient { as_user(name).with_login(send_login(path, name)) }
 
+pub fn login_fields(name: Str) -> json.Writer {
+  json.object().put("name", name).put("password", "a long password")
+}
+
 pub fn send_login(path: Str, name: Str) -> Reply {
-  anonymous()
-    .post(path, json.object().put("name", name).put("password", "a long password").finish())
+  anonymous().post(path, login_fields(name).finish())
 }
 
 pub fn upload(author: TestClient, text: Str) -> Reply {
@@ -31,16 +34,41 @@ pub fn set_role(client: TestClient, path: Str, name: Str, role: Str) -> Reply {
   client.put("{path}/team/{name}", json.object().put("role", role).finish())
 }
 
-// A manuscript with one member in each role.
-pub data Book { path: Text, author: TestClient, editor: TestClient, typesetter: TestClient }
+// A manuscript, the response to its upload, and someone for each role.
+pub data Book {
+  path: Text,
+  uploaded: Reply,
+  author: TestClient,
+  editor: TestClient,
+  typesetter: TestClient,
+}
 
 // The members are ann, ed and ty, with `team` before each name.
 pub fn new_book(text: Str, team: Str = "") -> Book {
   (author, editor, typesetter) = (sign_up("{team}ann"), sign_up("{team}ed"), sign_up("{team}ty"))
-  path = "/manuscripts/{upload(author, text).text_at("id")}"
+  upload_for_team(author, editor, typesetter, text, has_typesetter: true)
+}
+
+// Gives the same people another book. The typesetter can be left off its team.
+pub fn Book.sequel(self, text: Str, has_typesetter: Bool = true) -> Book {
+  upload_for_team(@author, @editor, @typesetter, text, has_typesetter)
+}
+
+fn upload_for_team(
+  author: TestClient,
+  editor: TestClient,
+  typesetter: TestClient,
+  text: Str,
+  has_typesetter: Bool,
+) -> Book {
+  uploaded = upload(author, text)
+  path = "/manuscripts/{uploaded.text_at("id")}"
   expect set_role(author, path, editor.name, "editor").status() == 204
-  expect set_role(author, path, typesetter.name, "typesetter").status() == 204
-  Book { path, author, editor, typesetter }
+  if has_typesetter {
+    expect set_role(author, path, typesetter.name, "typesetter").status() == 204
+  }
+
+  Book { path, uploaded, author, editor, typesetter }
 }
 
 pub fn Book.text(self) -> Text { @author.get(@path).text_at("text") }
@@ -53,23 +81,25 @@ pub fn Book.listed(self, wanted: Str) -> List<Int> {
   List.filled_by(page.int_at("queries.size"), i => page.int_at("queries.{i}.number"))
 }
 
+// The fields by which a query or a stet names its words.
+pub fn passage(revision: Int, start: Int, quote: Str) -> json.Writer {
+  json.object().put("revision", revision).put("start", start).put("quote", quote)
+}
+
 // The fields that point at the first `quote` in the text as it is now.
-fn Book.passage(self, quote: Str) -> json.Writer {
+fn Book.first_passage(self, quote: Str) -> json.Writer {
   manuscript = @author.get(@path)
   start =
     manuscript.text_at("text").find_bytes(quote) else panic("the text doesn't have that quote")
-  json.object()
-    .put("revision", manuscript.int_at("revision"))
-    .put("start", start)
-    .put("quote", quote)
+  passage(manuscript.int_at("revision"), start, quote)
 }
 
 pub fn Book.ask(self, quote: Str) -> Reply {
-  @editor.post("{@path}/queries", @passage(quote).put("question", "Is this right?").finish())
+  @editor.post("{@path}/queries", @first_passage(quote).put("question", "Is this right?").finish())
 }
 
 pub fn Book.suggest(self, quote: Str, wording: Str) -> Reply {
-  fields = @passage(quote).put("question", "Better?").put("wording", wording)
+  fields = @first_passage(quote).put("question", "Better?").put("wording", wording)
   @editor.post("{@path}/queries", fields.finish())
 }
 
@@ -118,7 +148,7 @@ pub fn Book.entries(self, number: Int) -> List<(Int, Text, Text?, Text?)> {
 pub fn Book.collect(self) -> Reply { @typesetter.get(@path) }
 
 pub fn Book.stet(self, quote: Str) -> Reply {
-  @author.post("{@path}/stets", @passage(quote).finish())
+  @author.post("{@path}/stets", @first_passage(quote).finish())
 }
 
 // A book whose one query is open, and suggests "stormy" for "dark".

@@ -1,5 +1,5 @@
 import server/scenarios { Reply, kill, start }
-import ./scenes { Book, refusal, which_day, with_server }
+import ./scenes { Book, book_with_keyed_suggestion, refusal, with_server }
 
 with scenarios
 
@@ -12,7 +12,7 @@ fn expect_bad_from(reply: Reply) {
 
 test "a good `from` keeps its place, and a bad one doesn't give the first page" {
   with_server(() => {
-    book = which_day()
+    book = book_with_keyed_suggestion()
     for _ in 0..119 { _ = book.ask("Tuesday") }
     next = book.editor.get("{book.path}/queries").text_at("next")
     expect book.listed("from={next}") == List.filled_by(50, i => 51 + i)
@@ -36,7 +36,7 @@ test "a good `from` keeps its place, and a bad one doesn't give the first page" 
 
 test "a `next` still works once the book that it follows has left the list" {
   with_server(() => {
-    book = which_day()
+    book = book_with_keyed_suggestion()
     paths = [copy book.path, book.sequel(sequel_text).path]
     first = book.typesetter.get("/manuscripts?limit=1")
     left = "/manuscripts/{first.text_at("manuscripts.0.id")}"
@@ -56,7 +56,7 @@ data Listing { client: scenarios.TestClient, path: Text, field: Text }
 
 // Two members' lists of the same three books, and two of those books' lists of three queries.
 fn listings() -> List<Listing> {
-  book = which_day()
+  book = book_with_keyed_suggestion()
   (sequel, _) = (book.sequel(sequel_text), book.sequel(sequel_text))
   for queried in [book, book, sequel, sequel, sequel] { _ = queried.ask("Tuesday") }
   [

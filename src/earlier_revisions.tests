@@ -5,8 +5,9 @@ import ./scenes { Book, new_book, passage, refusal, with_server }
 
 with scenarios
 
-// Revision 1 of this book is "It was a stormy night. She left on Tuesday."
-fn stormy_night() -> Book {
+// A book whose one query was accepted, so that revision 1 is "It was a stormy night. She left on
+// Tuesday."
+fn book_with_accepted_edit() -> Book {
   book = new_book("It was a dark night. She left on Tuesday.")
   expect book.suggest("dark", "stormy").status() == 201 and book.accept(1).status() == 200
   book
@@ -30,7 +31,7 @@ fn revision_of(book: Book) -> Int { book.author.get(book.path).int_at("revision"
 
 test "a query from an earlier revision is placed in the latest, and is then like any other" {
   with_server(() => {
-    book = stormy_night()
+    book = book_with_accepted_edit()
     raised = raise(book, 0, 33, "Tuesday", "Monday")
     expect placed(raised) == "201 35..42" and raised.body == book.query(2).body
     expect raised.int_at("number") == 2 and raised.int_at("revision") == 1
@@ -44,7 +45,7 @@ test "a query from an earlier revision is placed in the latest, and is then like
 
 test "raising a query from any revision leaves the text and its revision alone" {
   with_server(() => {
-    book = stormy_night()
+    book = book_with_accepted_edit()
     expect placed(raise(book, 0, 3, "was")) == "201 3..6"
     expect placed(raise(book, 1, 35, "Tuesday")) == "201 35..42"
     expect book.text() == "It was a stormy night. She left on Tuesday." and revision_of(book) == 1
@@ -53,7 +54,7 @@ test "raising a query from any revision leaves the text and its revision alone" 
 
 test "every earlier revision still works after more edits and a restart" {
   with_server(() => {
-    book = stormy_night()
+    book = book_with_accepted_edit()
     _ = (raise(book, 1, 0, "It was", "’Twas"), raise(book, 1, 31, " on Tuesday", ""))
     _ = (book.accept(3), book.accept(2))
     expect book.text() == "’Twas a stormy night. She left."
@@ -69,7 +70,7 @@ test "every earlier revision still works after more edits and a restart" {
 
 test "a place to insert is followed from an earlier revision" {
   with_server(() => {
-    book = stormy_night()
+    book = book_with_accepted_edit()
     expect placed(raise(book, 0, 29, "", " home")) == "201 31..31"
     expect book.accept(2).status() == 200
     expect book.text() == "It was a stormy night. She left home on Tuesday."
@@ -78,7 +79,7 @@ test "a place to insert is followed from an earlier revision" {
 
 test "a stet from an earlier revision is the same stet as one from the latest" {
   with_server(() => {
-    book = stormy_night()
+    book = book_with_accepted_edit()
     expect placed(stet(book, 0, 33, "Tuesday")) == "201 35..42"
     expect placed(stet(book, 1, 35, "Tuesday")) == "201 35..42"
     expect book.author.get("{book.path}/stets").int_at("stets.size") == 1
@@ -91,7 +92,7 @@ test "a stet from an earlier revision is the same stet as one from the latest" {
 
 test "a revision that the book never had, a miscount and words that were edited are refused" {
   with_server(() => {
-    book = stormy_night()
+    book = book_with_accepted_edit()
     for (revision, at, quote, code) in [
       (2, 35, "Tuesday", "stale_revision"),
       (-1, 35, "Tuesday", "stale_revision"),
@@ -114,7 +115,7 @@ test "a revision that the book never had, a miscount and words that were edited 
 
 test "a query or a stet on a passage that has since been edited is stale" {
   with_server(() => {
-    book = scenes.which_day()
+    book = scenes.book_with_keyed_suggestion()
     expect book.accept(1).status() == 200
     expect refusal(raise(book, 0, 21, "She left on Tuesday.")) == "409 stale_revision"
     expect refusal(stet(book, 0, 21, "She left on Tuesday.")) == "409 stale_revision"
@@ -132,7 +133,7 @@ test "so is a place to insert, once a deletion has brought an insertion there" {
 
 test "one book's edits don't move another's queries" {
   with_server(() => {
-    (_, other) = (stormy_night(), new_book("It was a dark night.", team: "other"))
+    (_, other) = (book_with_accepted_edit(), new_book("It was a dark night.", team: "other"))
     _ = (other.suggest("night", "day"), other.accept(1))
     expect placed(raise(other, 0, 9, "dark")) == "201 9..13"
   })
@@ -140,7 +141,7 @@ test "one book's edits don't move another's queries" {
 
 test "a query and a stet that arrive as an edit elsewhere is accepted are both taken" {
   with_server(() => {
-    book = stormy_night()
+    book = book_with_accepted_edit()
     _ = raise(book, 1, 0, "It", "That")
     (raised, marked, accepted) = simulate(only: [], () => {
       tasks.all(

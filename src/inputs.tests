@@ -1,11 +1,11 @@
 import server/scenarios
-import ./scenes { refusal, which_day, with_server }
+import ./scenes { book_with_keyed_suggestion, refusal, with_server }
 
 with scenarios
 
 test "a name in a query string is refused if the route doesn't take it" {
   with_server(() => {
-    book = which_day()
+    book = book_with_keyed_suggestion()
     (ann, ed, queries) = (book.author, book.editor, "{book.path}/queries")
     for (reply, field) in [
       (ed.post("{queries}/1/replies?wording=Friday", `{"note":"Or this?"}`), "wording"),
@@ -26,7 +26,7 @@ test "a name in a query string is refused if the route doesn't take it" {
 
 test "a list judges its `limit`, then unknown names, then the caller's role, and then its `from`" {
   with_server(() => {
-    book = which_day()
+    book = book_with_keyed_suggestion()
     queries = "{book.path}/queries"
     for (client, status) in [(book.typesetter, 403), (scenes.sign_up("bo"), 404)] {
       expect refusal(client.get("{queries}?state=open")) == "400 unknown_name"

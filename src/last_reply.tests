@@ -2,7 +2,7 @@
 import json
 import tasks
 import server/scenarios { Reply }
-import ./scenes { Book, refusal, which_day, with_server }
+import ./scenes { Book, book_with_keyed_suggestion, refusal, with_server }
 
 with scenarios
 
@@ -12,7 +12,7 @@ fn settle(book: Book, action: Str, body: Str) -> Reply {
 
 test "a note that the author hasn't read keeps the query open" {
   with_server(() => {
-    book = which_day()
+    book = book_with_keyed_suggestion()
     expect book.query(1).int_at("last_reply") == 0
     noted = book.note(book.editor, 1, "The year is wrong too")
     expect (noted.int_at("last_reply"), noted.int_at("offer")) == (1, 0)
@@ -38,7 +38,7 @@ test "a note that the author hasn't read keeps the query open" {
 
 test "an accept names both the latest offer and the latest entry" {
   with_server(() => {
-    book = which_day()
+    book = book_with_keyed_suggestion()
     _ = (book.offer(book.editor, 1, "Friday"), book.note(book.editor, 1, "See page 9."))
     expect refusal(settle(book, "accept", `{"offer":0,"last_reply":0}`)) == "409 stale_offer"
     expect refusal(settle(book, "accept", `{"offer":1,"last_reply":3}`)) == "409 stale_reply"
@@ -50,7 +50,7 @@ test "an accept names both the latest offer and the latest entry" {
 
 test "an accept that was refused as stale is judged afresh under its key, and is then done once" {
   with_server(() => {
-    book = which_day()
+    book = book_with_keyed_suggestion()
     retrying = Book { ..book, author: book.author.with_header("idempotency-key", "a") }
     expect refusal(settle(retrying, "accept", `{"last_reply":1}`)) == "409 stale_reply"
     expect book.note(book.editor, 1, "The year is wrong too").status() == 201
@@ -67,7 +67,7 @@ test "an accept that was refused as stale is judged afresh under its key, and is
 test "last_reply isn't checked if it's left out or null" {
   body = each(`{"answer":"No."}`, `{"answer":"No.","last_reply":null}`)
   with_server(() => {
-    book = which_day()
+    book = book_with_keyed_suggestion()
     _ = book.note(book.editor, 1, "The year is wrong too")
     expect settle(book, "answer", body).status() == 200
     again = settle(book, "answer", `{"answer":"No.","last_reply":0}`)
@@ -77,7 +77,7 @@ test "last_reply isn't checked if it's left out or null" {
 
 test "last_reply is an integer, and a withdrawal doesn't take it" {
   with_server(() => {
-    book = which_day()
+    book = book_with_keyed_suggestion()
     for value in [`"0"`, "0.5", "[0]", "false", `1,"last_reply":0`, "99999999999999999999"] {
       for (action, others) in [("accept", ""), ("reject", ""), ("answer", `"answer":"No.",`)] {
         expect settle(book, action, "\{{others}\"last_reply\":{value}}").status() == 400
@@ -174,7 +174,7 @@ test "a query is only settled by an author who has read its latest entry" (
 test "of a note and a settlement that arrive together, just one is taken" {
   how = each(Settlement.all)
   with_server(() => {
-    book = which_day()
+    book = book_with_keyed_suggestion()
     body = if how is :answer { `{"answer":"No.","last_reply":0}` } else { `{"last_reply":0}` }
     (noted, settled) = simulate(only: [], () => {
       tasks.all(() => book.note(book.editor, 1, "Wait."), () => settle(book, how.name, body))

@@ -74,7 +74,7 @@ test "nobody outside the team can tell that a manuscript exists" {
 }
 
 // Makes a book whose every word depends on `plot`, with each kind of query and two still open.
-fn edit_a_book(team: scenes.Book, plot: Str) -> scenarios.Reply {
+fn upload_half_edited_sequel(team: scenes.Book, plot: Str) -> scenarios.Reply {
   book = team.sequel("{plot} one two three", has_typesetter: false)
   expect [
     book.suggest("one", "1 {plot}"),
@@ -99,8 +99,8 @@ test "while a query is open, nothing that a typesetter is sent depends on the bo
     uploaded = worlds.secretly_either(
       owner: team.author,
       outsiders: [team.typesetter],
-      () => edit_a_book(team, "butler"),
-      () => edit_a_book(team, "the gardener"),
+      () => upload_half_edited_sequel(team, "butler"),
+      () => upload_half_edited_sequel(team, "the gardener"),
     )
 
     // A guess at the text, which is right in only one world, mustn't be confirmed.
@@ -138,7 +138,7 @@ fn send(book: scenes.Book, write: Write) -> scenarios.Reply {
 }
 
 // Gives the same people another book, with one open query.
-fn queried_book(team: scenes.Book) -> scenes.Book {
+fn sequel_with_open_query(team: scenes.Book) -> scenes.Book {
   book = team.sequel("one two", has_typesetter: false)
   expect book.suggest("one", "1").status() == 201
   book
@@ -156,7 +156,7 @@ test "whatever fails, a write is done whole or not at all, and is kept if it was
   write = each(Write.all)
   with_server(() => {
     team = new_book("")
-    (book, twin) = (queried_book(team), queried_book(team))
+    (book, twin) = (sequel_with_open_query(team), sequel_with_open_query(team))
 
     // The twin shows what the write does when nothing fails.
     undone = contents(twin)
@@ -180,7 +180,7 @@ type SecondsInAWeek = Int where 0 <= it < 7 * 24 * 3_600
 // Makes every kind of write, and then retries each after `delay` and again as the week ends.
 fn expect_retries_to_do_nothing(delay: Duration, restarts: Bool) {
   team = new_book("")
-  books = Write.all.map(_ => queried_book(team))
+  books = Write.all.map(_ => sequel_with_open_query(team))
   uploader = team.author.with_header("idempotency-key", "upload")
   week_ends = Clock.now() + 7 * 24h
   first = send_every_write(books, uploader)
@@ -216,7 +216,7 @@ test "any write that's retried within seven days is done once" (
 test "whatever fails as an edit is accepted, the revision before it can still be queried" {
   set_time_limit(5m)
   with_server(() => {
-    book = queried_book(new_book(""))
+    book = sequel_with_open_query(new_book(""))
     _ = simulate(() => send(book, :accept))
     scenarios.power_loss()
     scenarios.start([])
@@ -235,7 +235,7 @@ fn path_in(book: scenes.Book, pattern: Str) -> Text {
 // Sends a body to every route that writes to a manuscript or its team, as the author and as the
 // editor. Each has to refuse it and change nothing.
 fn refusals_of(body: Str) -> List<scenarios.Reply> {
-  book = scenes.dark_night()
+  book = scenes.book_with_open_suggestion()
   before = contents(book)
   var replies = List<scenarios.Reply>()
   for (method, pattern) in scenarios.served_routes() {
@@ -291,7 +291,7 @@ table good_query(route: Str) -> Str {
 // Adds `name` to a good request, for every route for manuscripts that doesn't take it. Each has to
 // refuse it and change nothing.
 fn expect_every_route_to_refuse(name: Str, value: Str) {
-  book = scenes.dark_night()
+  book = scenes.book_with_open_suggestion()
   before = (contents(book), book.author.get("/manuscripts").body)
   extra = "{name.percent_encode()}={value.percent_encode()}"
   for (method, pattern) in scenarios.served_routes() {

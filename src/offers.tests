@@ -1,7 +1,7 @@
 // Scenes in which a reply brings wording, and the author accepts or rejects an offer by its number.
 import tasks
 import server/scenarios
-import ./scenes { refusal, tuesday, with_server }
+import ./scenes { book_with_two_open_queries, refusal, with_server }
 
 with scenarios
 
@@ -9,7 +9,7 @@ const uploaded = "It was a dark night. She left on Tuesday."
 
 test "an author's own wording reaches the typesetter" {
   with_server(() => {
-    (book, _) = tuesday()
+    (book, _) = book_with_two_open_queries()
     expect book.query(1).int_at("offer") == 0 and book.query(2).json_at("offer") == "null"
 
     offered = book.offer(book.author, 2, "Monday")
@@ -27,7 +27,7 @@ test "an author's own wording reaches the typesetter" {
 
 test "an editor mends a typo, and only the mended offer can be settled" {
   with_server(() => {
-    (book, flo) = tuesday()
+    (book, flo) = book_with_two_open_queries()
     expect book.offer(book.editor, 1, "stormy").status() == 201
     for reply in [
       book.accept(1),
@@ -50,7 +50,7 @@ test "an editor mends a typo, and only the mended offer can be settled" {
 
 test "an editor's offer replaces the author's, and outlasts a kill" {
   with_server(() => {
-    (book, flo) = tuesday()
+    (book, flo) = book_with_two_open_queries()
     expect book.reply(book.author, 1, `{"note":"Too much.","wording":"wlid"}`).status() == 201
     expect book.offer(flo, 1, "wild").status() == 201
     scenarios.kill()
@@ -68,7 +68,7 @@ test "an editor's offer replaces the author's, and outlasts a kill" {
 
 test "wording that could never be accepted is refused, but a note is taken" {
   with_server(() => {
-    (book, flo) = tuesday()
+    (book, flo) = book_with_two_open_queries()
     _ = book.stet("Tuesday")
     both = `{"note":"Or this?","wording":"Friday"}`
     expect refusal(book.reply(book.editor, 2, both)) == "409 overlaps_stet"
@@ -92,7 +92,7 @@ test "so is wording for a query whose words were deleted, or whose place a rival
 
 test "the author can offer a deletion once the editors are out of replies" {
   with_server(() => {
-    (book, flo) = tuesday()
+    (book, flo) = book_with_two_open_queries()
     for _ in 0..10 {
       _ = (book.note(book.editor, 1, "Well?"), book.note(flo, 1, "Well?"))
     }
@@ -107,7 +107,7 @@ test "the author can offer a deletion once the editors are out of replies" {
 
 test "a stale offer is judged after no_wording and already_settled, and before conflicts" {
   with_server(() => {
-    (book, _) = tuesday()
+    (book, _) = book_with_two_open_queries()
     expect refusal(book.accept_offer(2, 5)) == "409 no_wording"
     expect refusal(book.reject_offer(2, 5)) == "409 no_wording"
 
@@ -123,7 +123,7 @@ test "a stale offer is judged after no_wording and already_settled, and before c
 test "an offer is named by one integer in the body, and in no other way" {
   action = each("accept", "reject")
   with_server(() => {
-    (book, _) = tuesday()
+    (book, _) = book_with_two_open_queries()
     path = "{book.path}/queries/1/{action}"
     for offer in ["null", `"0"`, "0.5", "[0]", "false", `1,"offer":0`, "99999999999999999999"] {
       expect book.author.post(path, "\{\"offer\":{offer}}").status() == 400
@@ -137,7 +137,7 @@ test "an offer is named by one integer in the body, and in no other way" {
 
 test "answering leaves the text alone, whatever has been offered" {
   with_server(() => {
-    (book, _) = tuesday()
+    (book, _) = book_with_two_open_queries()
     _ = book.offer(book.author, 2, "Monday")
     expect book.answer(2, "On second thought, no.").text_at("status") == "answered"
     expect book.text() == uploaded
@@ -155,7 +155,7 @@ test "an author's own offer can't make the text too long" {
 
 test "an offer that arrives as the author accepts never gets into the text" {
   with_server(() => {
-    (book, _) = tuesday()
+    (book, _) = book_with_two_open_queries()
     (offered, accepted) = simulate(only: [], () => {
       tasks.all(() => book.offer(book.editor, 1, "stormy"), () => book.accept(1))
     })
@@ -172,7 +172,7 @@ test "an offer that arrives as the author accepts never gets into the text" {
 
 test "a dismissed editor's offer, sent twice under one key, can still be accepted" {
   with_server(() => {
-    (book, _) = tuesday()
+    (book, _) = book_with_two_open_queries()
     retrying = book.editor.with_header("idempotency-key", "k")
     for _ in 0..2 { expect book.offer(retrying, 1, "stormy").status() == 201 }
     expect book.entries(1).map(entry => entry.0) == [0, 1]

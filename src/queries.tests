@@ -75,7 +75,7 @@ test "queries are listed in order, in pages" {
 
 test "a query waits for an editor just while its latest entry is the author's" {
   with_server(() => {
-    (book, flo) = scenes.tuesday()
+    (book, flo) = scenes.book_with_two_open_queries()
     expect [1, 2].all(number => book.query(number).text_at("waiting_for") == "author")
     expect book.offer(book.author, 2, "Monday").text_at("waiting_for") == "editor"
     expect book.listed("waiting_for=editor") == [2] and book.listed("waiting_for=author") == [1]
@@ -125,7 +125,7 @@ test "a query that's sent twice under one idempotency key is raised once" {
 
 test "a key that's sent again with other wording is refused, and the first query stands" {
   with_server(() => {
-    book = scenes.which_day()
+    book = scenes.book_with_keyed_suggestion()
     query = `{"revision":0,"start":33,"quote":"Tuesday","question":"Which day?","wording":"Friday"}`
     again = book.editor.with_header("idempotency-key", "k").post("{book.path}/queries", query)
     expect refusal(again) == "409 key_reused"
@@ -135,16 +135,17 @@ test "a key that's sent again with other wording is refused, and the first query
 
 test "a retry that comes days later, even after a restart, doesn't raise the query again" {
   with_server(() => {
-    book = scenes.which_day()
+    book = scenes.book_with_keyed_suggestion()
     _ = book.answer(1, "Tuesday is right")
     scenarios.wait(25h)
-    retried = book.ask_which_day()
+    retried = book.suggest_under_key()
     expect retried.status() == 201 and retried.int_at("number") == 1
 
     scenarios.kill()
     scenarios.start([])
     scenarios.wait(6 * 24h + 23h - 25h)
-    expect book.ask_which_day().status() == 201 and book.ask_which_day().body == retried.body
+    expect book.suggest_under_key().status() == 201
+      and book.suggest_under_key().body == retried.body
     expect book.listed("") == [1] and book.collect().status() == 200
   })
 }

@@ -1,12 +1,12 @@
 import tasks
 import server/scenarios
-import ./scenes { refusal, tuesday, with_server }
+import ./scenes { book_with_two_open_queries, refusal, with_server }
 
 with scenarios
 
 test "replies are listed after the query as raised, and stay once it's settled" {
   with_server(() => {
-    (book, flo) = tuesday()
+    (book, flo) = book_with_two_open_queries()
     asked = book.note(book.author, 1, "Why?")
     expect asked.status() == 201 and asked.body == book.query(1).body
     expect asked.text_at("status") == "open" and book.author.get(book.path).int_at("revision") == 0
@@ -26,7 +26,7 @@ test "replies are listed after the query as raised, and stay once it's settled" 
 
 test "only the author and the editors send or read replies, on a query that exists" {
   with_server(() => {
-    (book, _) = tuesday()
+    (book, _) = book_with_two_open_queries()
     for (client, number, status) in [
       (book.typesetter, 1, 403),
       (book.typesetter, 3, 403),
@@ -44,7 +44,7 @@ test "only the author and the editors send or read replies, on a query that exis
 
 test "a reply has to say something, within the limits" {
   with_server(() => {
-    (book, _) = tuesday()
+    (book, _) = book_with_two_open_queries()
     for body in [
       "",
       `{}`,
@@ -66,7 +66,7 @@ test "a reply has to say something, within the limits" {
 
 test "on each query the author has 20 replies, and the editors 20 between them" {
   with_server(() => {
-    (book, flo) = tuesday()
+    (book, flo) = book_with_two_open_queries()
     for _ in 0..10 {
       for editor in [book.editor, flo] { expect book.note(editor, 1, "Well?").status() == 201 }
     }
@@ -92,7 +92,7 @@ fn three_refusals(book: scenes.Book) -> List<Text> {
 
 test "a reply is judged by its wording, then the query's status, then conflicts, then the limit" {
   with_server(() => {
-    book = scenes.which_day()
+    book = scenes.book_with_keyed_suggestion()
     for _ in 0..20 { expect book.note(book.editor, 1, "Well?").status() == 201 }
     expect book.stet("Tuesday").status() == 201
     expect three_refusals(book) == ["400 bad_request", "409 overlaps_stet", "409 too_many_replies"]
@@ -104,7 +104,7 @@ test "a reply is judged by its wording, then the query's status, then conflicts,
 
 test "replies that arrive together are all kept, up to the limit" {
   with_server(() => {
-    (book, flo) = tuesday()
+    (book, flo) = book_with_two_open_queries()
     for _ in 0..18 { _ = book.note(flo, 1, "Well?") }
     senders = [book.author, book.editor, flo, book.editor]
     replies =
@@ -122,7 +122,7 @@ test "replies that arrive together are all kept, up to the limit" {
 
 test "offers that arrive together are each told their own number" {
   with_server(() => {
-    book = scenes.dark_night()
+    book = scenes.book_with_open_suggestion()
     (senders, words) = ([book.author, book.editor], ["wild", "wet"])
     replies = simulate(only: [], () => tasks.map_index(2, i => book.offer(senders[i], 1, words[i])))
 
@@ -136,7 +136,7 @@ test "offers that arrive together are each told their own number" {
 
 test "a repeated reply is taken once, and isn't shown to someone who is no longer an editor" {
   with_server(() => {
-    (book, _) = tuesday()
+    (book, _) = book_with_two_open_queries()
     retrying = book.editor.with_header("idempotency-key", "k")
     for _ in 0..2 { expect book.note(retrying, 1, "Well?").status() == 201 }
 

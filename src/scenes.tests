@@ -152,7 +152,7 @@ pub fn Book.stet(self, quote: Str) -> Reply {
 }
 
 // A book whose one query is open, and suggests "stormy" for "dark".
-pub fn dark_night() -> Book {
+pub fn book_with_open_suggestion() -> Book {
   book = new_book("It was a dark night.")
   expect book.suggest("dark", "stormy").status() == 201
   book
@@ -160,7 +160,7 @@ pub fn dark_night() -> Book {
 
 // A book on which ed has suggested a misspelt "stromy" for "dark", and asked about "Tuesday". This
 // also returns its second editor, flo.
-pub fn tuesday() -> (Book, TestClient) {
+pub fn book_with_two_open_queries() -> (Book, TestClient) {
   (book, flo) = (new_book("It was a dark night. She left on Tuesday."), sign_up("flo"))
   expect set_role(book.author, book.path, "flo", "editor").status() == 204
   for query in [
@@ -174,14 +174,14 @@ pub fn tuesday() -> (Book, TestClient) {
 }
 
 // ed asks about "Tuesday" and suggests "Monday", always under the same idempotency key.
-pub fn Book.ask_which_day(self) -> Reply {
+pub fn Book.suggest_under_key(self) -> Reply {
   query = `{"revision":0,"start":33,"quote":"Tuesday","question":"Which day?","wording":"Monday"}`
   @editor.with_header("idempotency-key", "k").post("{@path}/queries", query)
 }
 
-// A book whose one query is that one.
-pub fn which_day() -> Book {
+// A book whose one query is open, and was raised by `suggest_under_key`.
+pub fn book_with_keyed_suggestion() -> Book {
   book = new_book("It was a dark night. She left on Tuesday.")
-  expect book.ask_which_day().int_at("number") == 1
+  expect book.suggest_under_key().int_at("number") == 1
   book
 }

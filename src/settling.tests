@@ -1,6 +1,6 @@
 import tasks
 import server/scenarios
-import ./scenes { dark_night, new_book, refusal, with_server }
+import ./scenes { book_with_open_suggestion, new_book, refusal, with_server }
 
 with scenarios
 
@@ -149,7 +149,7 @@ test "an edit that would make the text too long is refused, and its query stays 
 
 test "an accept that brings wording of its own is refused, and changes nothing" {
   with_server(() => {
-    book = dark_night()
+    book = book_with_open_suggestion()
     reply = book.author.post("{book.path}/queries/1/accept", `{"wording":"wild"}`)
     expect refusal(reply) == "400 unknown_name" and reply.text_at("field") == "wording"
     expect book.text() == "It was a dark night."
@@ -166,7 +166,7 @@ test "an accept that brings wording of its own is refused, and changes nothing" 
 
 test "a reject that brings a reason is refused, and its query stays open" {
   with_server(() => {
-    book = dark_night()
+    book = book_with_open_suggestion()
     path = "{book.path}/queries/1/reject"
     reply = book.author.post(path, `{"answer":"It echoes the title."}`)
     expect refusal(reply) == "400 unknown_name" and reply.text_at("field") == "answer"
@@ -179,7 +179,7 @@ test "a reject that brings a reason is refused, and its query stays open" {
 
 test "an accept takes an empty object, but no body of another type" {
   with_server(() => {
-    book = dark_night()
+    book = book_with_open_suggestion()
     path = "{book.path}/queries/1/accept"
     for body in ["wild", "[]", "null"] {
       expect book.author.post(path, body).status() == 400
@@ -193,7 +193,7 @@ test "an accept takes an empty object, but no body of another type" {
 test "an accept or a reject that brings words in its query string is refused" {
   action = each("accept", "reject")
   with_server(() => {
-    book = dark_night()
+    book = book_with_open_suggestion()
     path = "{book.path}/queries/1/{action}"
     for query in ["wording=wild", "wording", "&w%6Frding=wild&answer=No"] {
       reply = book.author.post("{path}?{query}", "")

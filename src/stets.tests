@@ -23,7 +23,7 @@ test "an edit that overlaps a stet is refused, and its query stays open" {
 
 test "an edit that overlaps both a stet and an accepted edit is refused for the stet" {
   with_server(() => {
-    book = scenes.which_day()
+    book = scenes.book_with_keyed_suggestion()
     expect book.suggest("She left on Tuesday.", "She stayed.").int_at("start") == 21
     expect book.accept(1).status() == 200
     expect refusal(book.accept(2)) == "409 overlaps_edit"

@@ -63,7 +63,7 @@ test "a team has at most 100 members, whose roles can still change" {
 
 test "a dismissal that names a role is refused, and the member keeps the role that they have" {
   with_server(() => {
-    book = scenes.dark_night()
+    book = scenes.book_with_open_suggestion()
     path = "{book.path}/team/ed"
     expect refusal(book.author.call("DELETE", path, `{"role":"typesetter"}`)) == "400 unknown_name"
     expect refusal(book.author.delete("{path}?role=typesetter")) == "400 unknown_name"

@@ -1,13 +1,13 @@
 // Scenes in which an editor takes back a query.
 import tasks
 import server/scenarios
-import ./scenes { refusal, set_role, tuesday, with_server }
+import ./scenes { book_with_two_open_queries, refusal, set_role, with_server }
 
 with scenarios
 
 test "only the editor who raised a query withdraws it, and not once the author has replied" {
   with_server(() => {
-    (book, flo) = tuesday()
+    (book, flo) = book_with_two_open_queries()
     for member in [flo, book.author, book.typesetter] {
       expect refusal(book.withdraw(member, 1)) == "403 wrong_role"
     }
@@ -30,7 +30,7 @@ test "only the editor who raised a query withdraws it, and not once the author h
 
 test "a withdrawn query is settled, keeps its number and replies, and follows its words" {
   with_server(() => {
-    (book, flo) = tuesday()
+    (book, flo) = book_with_two_open_queries()
     _ = book.offer(flo, 2, "Friday")
     expect book.withdraw(book.editor, 2).json_at("waiting_for") == "null"
     expect book.listed("status=withdrawn") == [2] and book.listed("status=open") == [1]
@@ -48,7 +48,7 @@ test "a withdrawn query is settled, keeps its number and replies, and follows it
 
 test "a withdrawal needs a query, and takes nothing else" {
   with_server(() => {
-    (book, _) = tuesday()
+    (book, _) = book_with_two_open_queries()
     path = "{book.path}/queries/1/withdraw"
     expect book.withdraw(book.editor, each(0, 3)).status() == 404
     expect refusal(book.editor.post(path, `{"note":"Sorry."}`)) == "400 unknown_name"
@@ -59,7 +59,7 @@ test "a withdrawal needs a query, and takes nothing else" {
 
 test "someone who is no longer an editor can't withdraw, or repeat a withdrawal" {
   with_server(() => {
-    (book, _) = tuesday()
+    (book, _) = book_with_two_open_queries()
     retrying = book.editor.with_header("idempotency-key", "k")
     for _ in 0..2 { expect book.withdraw(retrying, 1).status() == 200 }
 
@@ -77,7 +77,7 @@ test "someone who is no longer an editor can't withdraw, or repeat a withdrawal"
 
 test "when the author replies just as the editor withdraws, exactly one of them succeeds" {
   with_server(() => {
-    (book, _) = tuesday()
+    (book, _) = book_with_two_open_queries()
     (replied, withdrawn) = simulate(only: [], () => {
       tasks.all(() => book.note(book.author, 2, "Why?"), () => book.withdraw(book.editor, 2))
     })

@@ -3,6 +3,16 @@
 
 import server/members
 
+// Returns the first rule that `tx` would break by making this edit to `before`.
+fn first_broken_rule(before: State, take tx: Tx, make_edit: fn(edit State)) -> Text? {
+  var after = copy before
+  make_edit(edit after)
+  saved_state.run_rules(before, after, edit tx)
+  "{try tx.broken_rule}"
+}
+
+fn tx_for(user_id: Str) -> Tx { saved_state.fake_tx(user_id, Moment.epoch()) }
+
 // Returns the first rule that `user_id` would break by making this edit to a State with one
 // manuscript, "m", whose author is Ann and whose editor is Ed.
 fn broken_by(user_id: Str, make_edit: fn(edit State)) -> Text? {
@@ -15,10 +25,7 @@ fn broken_by(user_id: Str, make_edit: fn(edit State)) -> Text? {
   put_markup(edit before, [:open, :rejected])
   put_answer(edit before, 1, "Yes.")
   put_thread(edit before, 1, [(:editor, "Well?")])
-  var after = copy before, tx = saved_state.fake_tx(user_id, Moment.epoch())
-  make_edit(edit after)
-  saved_state.run_rules(before, after, edit tx)
-  "{try tx.broken_rule}"
+  first_broken_rule(before, tx_for(user_id), make_edit)
 }
 
 fn seat(edit state: State, id: Str, member: Str, role: Role) {
@@ -151,9 +158,9 @@ test "only the author accepts, rejects, answers or marks a stet" {
 // Returns the first rule that the member called `name` would break, in `role`, by withdrawing a
 // query that ed raised, and that has one reply from `side`.
 fn broken_by_withdrawal(name: Str, role: Role, side: threads.Side) -> Text? {
-  var signing_up = saved_state.fake_tx("", Moment.epoch())
+  var signing_up = tx_for("")
   member = members.add_account(edit signing_up, name, members.no_password(), database)
-  var tx = saved_state.fake_tx(member.id, Moment.epoch())
+  var tx = tx_for(member.id)
   tx.members = signing_up.members
 
   var before = State {}
@@ -161,10 +168,7 @@ fn broken_by_withdrawal(name: Str, role: Role, side: threads.Side) -> Text? {
   put_query(edit before, 1, "1")
   put_markup(edit before, [:open])
   put_thread(edit before, 1, [(side, "Hm.")])
-  var after = copy before
-  put_markup(edit after, [:withdrawn])
-  saved_state.run_rules(before, after, edit tx)
-  "{try tx.broken_rule}"
+  first_broken_rule(before, tx, state => put_markup(edit state, [:withdrawn]))
 }
 
 test "only the editor who raised a query withdraws it" {
@@ -209,11 +213,10 @@ fn broken_by_accepting(recorded: [Int], make_edit: fn(edit State)) -> Text? {
   seat(edit before, "m", "ann", :author)
   put_markup(edit before, [:open, :rejected])
   for revision in recorded { put_edit(edit before, revision) }
-  var after = copy before, tx = saved_state.fake_tx("ann", Moment.epoch())
-  accept_first_query(edit after)
-  make_edit(edit after)
-  saved_state.run_rules(before, after, edit tx)
-  "{try tx.broken_rule}"
+  first_broken_rule(before, tx_for("ann"), state => {
+    accept_first_query(edit state)
+    make_edit(edit state)
+  })
 }
 
 test "an edit is recorded as it's accepted, and never changed" {
@@ -245,10 +248,7 @@ fn broken_by_markup(was: Markup, now: Markup) -> Text? {
   var before = State {}
   seat(edit before, "m", "ann", :author)
   before.markups.put("m", Private("m", was))
-  var after = copy before, tx = saved_state.fake_tx("ann", Moment.epoch())
-  after.markups.put("m", Private("m", now))
-  saved_state.run_rules(before, after, edit tx)
-  "{try tx.broken_rule}"
+  first_broken_rule(before, tx_for("ann"), state => state.markups.put("m", Private("m", now)))
 }
 
 test "the revision goes up exactly when an edit is accepted" {

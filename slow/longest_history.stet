@@ -7,7 +7,7 @@
 import exec
 import json { Json }
 import web
-import /test/largest { check, filler, join, longest_text, longest_words, passage, send, Uploaded }
+import /test/built_server { check, filler, join, longest_text, longest_words, passage, send }
 
 const edit_count = 9_999
 const spacing = 398
@@ -22,10 +22,9 @@ fn refusal(client: web.Client, path: Url, body: Str) -> Text {
 }
 
 fn main() {
-  var server = largest.start_server()
+  var server = built_server.launch()
   (author, editor) = (join("ann"), join("ed"))
-  book = json.object().put("title", "Long").put("text", filler(longest_text)).finish()
-  id = author.post_json<Uploaded>("/manuscripts", book).id
+  id = built_server.upload_longest_book(author)
   role = json.object().put("role", "editor").finish()
   check(send(author, "PUT", "/manuscripts/{id}/team/ed", role) == 204, "the role was refused")
 
@@ -38,7 +37,7 @@ fn main() {
   }
 
   _ = exec.stop(server, :kill, 0s)
-  server = largest.start_server()
+  server = built_server.launch()
   last = longest_text - longest_words
   query = passage(last, longest_words).put("question", filler(4_000)).finish()
   placed = editor.post_json<Placed>("/manuscripts/{id}/queries", query)

@@ -1,54 +1,17 @@
 // Takes the largest manuscript, query and thread through the built server, on real sockets and
 // files.
-import error
 import exec
 import json { Json }
-import settings
 import tasks
 import web
+import ./built_server { check, filler, join, longest_text, longest_words, passage, send }
 
-pub const longest_text = 4_000_000
-pub const longest_words = 10_000
 const rivals = 20
 const most_replies = 40
 
-data Joined is Json { token: Text }
-pub data Uploaded is Json { id: Text }
 data Manuscript is Json { text: Text }
 data Entry is Json { note: Text, wording: Text }
 data Thread is Json { replies: List<Entry> }
-
-pub fn start_server() -> exec.Child {
-  program = settings.program("PROGRAM") else panic("PROGRAM isn't set")
-  options = exec.Start { output: :pipe, error: :inherit, overrides: exec.any_environment() }
-  :started(server) = exec.start(program, options) else panic("the server didn't start")
-  if Exec.stream(server, :output)?.next() is none { panic("the server never became ready") }
-  server
-}
-
-pub fn join(name: Str) -> web.Client {
-  url = settings.url("URL") else panic("URL isn't set")
-  var client = web.Client { site: web.site(url) }
-  login = json.object().put("name", name).put("password", "a long password").finish()
-  client.auth = web.bearer_from_secret(client.post_json<Joined>("/join", login).token, url)
-  client
-}
-
-pub fn send(client: web.Client, method: Str, path: Url, body: Str = "") -> Int {
-  request = web.Request { method, body: :bytes("application/json", body.bytes) }
-  client.send(path, request).status() else panic("the server didn't respond")
-}
-
-pub fn check(holds: Bool, problem: LogLine) {
-  if not holds { fail error.other(problem) }
-}
-
-// JSON takes six bytes for each of these, so they make the largest bodies.
-pub fn filler(size: Int) -> Text { "\u{1}".repeat(size) }
-
-pub fn passage(start: Int, size: Int) -> json.Writer {
-  json.object().put("revision", 0).put("start", start).put("quote", filler(size))
-}
 
 // Gives a query as many replies as it can have, each of the largest size.
 fn fill_thread(author: web.Client, editor: web.Client, path: Url, wording: Str) {
@@ -60,10 +23,9 @@ fn fill_thread(author: web.Client, editor: web.Client, path: Url, wording: Str) 
 }
 
 fn main() {
-  var server = start_server()
+  var server = built_server.launch()
   (author, editor, typesetter) = (join("ann"), join("ed"), join("ty"))
-  book = json.object().put("title", "Long").put("text", filler(longest_text)).finish()
-  id = author.post_json<Uploaded>("/manuscripts", book).id
+  id = built_server.upload_longest_book(author)
   for (name, role) in [("ed", "editor"), ("ty", "typesetter")] {
     body = json.object().put("role", role).finish()
     check(send(author, "PUT", "/manuscripts/{id}/team/{name}", body) == 204, "a role was refused")
@@ -100,7 +62,7 @@ fn main() {
   }
 
   _ = exec.stop(server, :kill, 0s)
-  server = start_server()
+  server = built_server.launch()
   response = typesetter.request("/manuscripts/{id}", web.Request { max_body: 7 * longest_text })
   finished = json.decode<Manuscript>(response.body).text
   check(finished == offered + filler(rest), "the finished text is wrong")

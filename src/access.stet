@@ -7,7 +7,7 @@ import ./history { Edit }
 import ./markup { Markup }
 import ./pages
 import ./spans { Offset, Prose, Span }
-import ./state { Query, Remark, Role, State, Title }
+import ./state { database, Query, Remark, Role, State, Title }
 import ./threads { Thread }
 
 // A member of one manuscript's team. Its Reader is private, so handlers can't read rows themselves.
@@ -63,6 +63,20 @@ pub fn Viewer.permit(self, action: Action) {
   if not may(@role, action) {
     fail error.forbidden("Your role can't do that.", code: "wrong_role")
   }
+}
+
+// Makes a change, if the caller's role allows `action`. A retry gets its first response without
+// running the change, and so without the change's own test of the role. Use this in place of
+// `database.write` if that response has a book's words and the caller may since have lost the role.
+pub inline fn write_if_permitted(
+  request: http.Request,
+  caller: http.SignedIn<Text>,
+  manuscript: Str,
+  action: Action,
+  change: saved_state.Edit<State, http.Response>,
+) -> http.Response {
+  viewer_for(database.state(), caller, manuscript).permit(action)
+  database.write(request, caller, change)
 }
 
 // A query knows its editor only by name. That's enough while no account can be renamed or removed.

@@ -83,10 +83,9 @@ fn raise(
   new: NewQuery,
   _: NoQueryString,
 ) -> Response {
-  // A repeated request gets its first reply without running the change, and that reply quotes the
-  // text. So the role is tested here too, in case the caller has since lost it.
-  access.viewer_for(database.state(), caller, id).permit(:raise_query)
-  database.write(request, caller, (state, tx) => Created(add(edit state, tx, id, new)).respond())
+  access.write_if_permitted(request, caller, id, :raise_query, (state, tx) => {
+    Created(add(edit state, tx, id, new)).respond()
+  })
 }
 
 pub fn add(edit state: State, tx: Tx, id: Str, new: NewQuery) -> QueryReply {

@@ -29,9 +29,7 @@ fn reply(
   new: NewReply,
   _: NoQueryString,
 ) -> Response {
-  // A repeated request doesn't run the change, and its stored response quotes the text.
-  access.viewer_for(database.state(), caller, id).permit(:reply)
-  database.write(request, caller, (state, tx) => {
+  access.write_if_permitted(request, caller, id, :reply, (state, tx) => {
     Created(add(edit state, tx, id, number, new)).respond()
   })
 }

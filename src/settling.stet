@@ -156,9 +156,7 @@ fn withdraw(
   number: Int,
   _: NothingSent,
 ) -> Response {
-  // A repeated request doesn't run the change, and its stored response quotes the text.
-  access.viewer_for(database.state(), caller, id).permit(:withdraw_query)
-  database.write(request, caller, (state, tx) => {
+  access.write_if_permitted(request, caller, id, :withdraw_query, (state, tx) => {
     http.json_of(200, withdraw_query(edit state, tx, id, number))
   })
 }

@@ -30,24 +30,8 @@ pub NothingSent is http.Input {
   }
 }
 
-// The offer that an author is accepting or rejecting, and the last entry that they read. If they
-// name no offer, it's the query as raised.
-pub data Seen { offer: Int, last_reply: Int? }
-
-data SeenFields { offer: Int = 0, last_reply: Int? = none }
-SeenFields is Json
-
-pub Seen is http.Input {
-  source = :body
-
-  fn read(request: http.Request, _name: Str) -> Seen {
-    fields = only_body<SeenFields>(request) else SeenFields {}
-    Seen { offer: fields.offer, last_reply: fields.last_reply }
-  }
-}
-
 // Returns the body, or none if it's empty, and refuses a query string.
-fn only_body<T: Json + Owned>(request: http.Request) -> T? {
+pub fn only_body<T: Json + Owned>(request: http.Request) -> T? {
   sent = request.any_sent()
   body: T? = if sent.body().is_empty() { none } else { some(sent.json_strict<T>()) }
   check_query_string(request, takes: [])

@@ -3,11 +3,10 @@
 import error
 import server/http { SignedIn }
 import server/saved_state { Tx }
-import ./inputs { Seen }
 import ./manuscripts { Manuscript }
 import ./queries { NewQuery, QueriesReply, QueryReply, Wanted }
 import ./replies { NewReply, Replies }
-import ./settling { Answer }
+import ./settling { Answer, Seen }
 import ./state { State }
 import ./stets { NewStet, Stet, Stets }
 

@@ -7,7 +7,7 @@ import server/private_rows { Private }
 import server/saved_state { Tx }
 import server/verbs { Verbs }
 import ./access { Viewer }
-import ./inputs { NoQueryString, NothingSent, Seen }
+import ./inputs { NoQueryString, NothingSent }
 import ./markup { has_conflict, Markup, Status }
 import ./pages { stored_text }
 import ./queries { QueryReply }
@@ -20,6 +20,17 @@ pub fn add_routes(edit router: http.Router<Text>) {
   router.write("POST /manuscripts/:id/queries/:number/reject", reject)
   router.write("POST /manuscripts/:id/queries/:number/answer", answer)
   router.write("POST /manuscripts/:id/queries/:number/withdraw", withdraw)
+}
+
+// The offer that an author is accepting or rejecting, and the last entry that they read. If they
+// name no offer, it's the query as raised.
+pub data Seen is Json { offer: Int = 0, last_reply: Int? = none }
+
+// The library would refuse an empty body, which here means that both fields are left out.
+pub Seen is http.Input {
+  source = :body
+
+  fn read(request: Request, _name: Str) -> Seen { inputs.only_body<Seen>(request) else Seen {} }
 }
 
 fn accept(caller: SignedIn<Text>, request: Request, id: Str, number: Int, seen: Seen) -> Response {

@@ -2,6 +2,7 @@
 // string that a handler doesn't ask for, so without these a client would be told yes while its
 // words were thrown away.
 import error
+import format
 import json { Json }
 import server/http
 
@@ -38,8 +39,16 @@ pub fn only_body<T: Json + Owned>(request: http.Request) -> T? {
   body
 }
 
+// For a route that reads its query string as a `T`. Refuses any name there that isn't one of its
+// fields.
+pub fn refuse_other_names<T: http.Query>(request: http.Request) {
+  check_query_string(request, takes: field_names<T>)
+}
+
+const field_names<T: http.Query>: List<Str> = format.names_of<T, http.InQuery>()
+
 // Refuses the first name in the query string that the route doesn't take.
-pub fn check_query_string(request: http.Request, takes: [Str]) {
+fn check_query_string(request: http.Request, takes: [Str]) {
   query = request.target().cut('?').1 else return
   for pair in query.split('&') {
     if pair.is_empty() { continue }

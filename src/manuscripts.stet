@@ -6,9 +6,9 @@ import server/private_rows { Private }
 import server/saved_state { Tx }
 import server/verbs { Verbs }
 import ./access { Viewer }
-import ./cursors
 import ./inputs { NoQueryString }
 import ./markup { Markup }
+import ./paged_lists { Paging }
 import ./pages { stored_text }
 import ./spans { max_text_size, Prose }
 import ./state { database, max_manuscripts_per_author, Role, Seat, State, Title }
@@ -60,28 +60,27 @@ fn add(edit state: State, edit tx: Tx, new: Upload) -> Summary {
   summary(state, viewer)
 }
 
-type PageSize = Int where 1 <= it <= 200
-data Wanted is http.Query { from: Text = "", limit: PageSize = 50 }
-
 data Summaries { manuscripts: List<Summary>, next: Text? }
 Summaries is Json { writes_null = true }
 
-fn list(caller: SignedIn<Text>, request: Request, wanted: Wanted) -> Summaries {
+fn list(caller: SignedIn<Text>, request: Request, paging: Paging) -> Summaries {
   // A typesetter may list a book that's held back.
   claim never uses access.text
   claim never uses access.Viewer.open except [access.title, access.progress]
 
-  inputs.check_query_string(request, takes: ["from", "limit"])
+  inputs.refuse_other_names<Paging>(request)
   list_name = "manuscripts of {caller.id}"
-  last_id = cursors.follows<Text>(list_name, wanted.from, id => id)
+  last_id = paging.follows<Text>(list_name, id => id)
   database.read(request, state => {
     seats = state.seats.all_with_key(it => it.member, caller.id).after(last_id)
-    page = seats.page("", wanted.limit, ((id, _), _) => {
-      summary(state, access.viewer_for(state, caller, id))
-    })
+    page = paging.page(
+      list_name,
+      seats,
+      book => book.id,
+      ((id, _), _) => { summary(state, access.viewer_for(state, caller, id)) },
+    )
 
-    next = cursors.next(list_name, page, book => book.id)
-    Summaries { manuscripts: page.items, next }
+    Summaries { manuscripts: page.items, next: page.next }
   })
 }
 

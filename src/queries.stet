@@ -1,13 +1,14 @@
 // The routes that raise queries and show them.
+import format
 import json { Json }
 import server/http { Created, Reply, Request, Response, SignedIn }
 import server/private_rows { Private }
 import server/saved_state { Tx }
 import server/verbs { Verbs }
 import ./access { Viewer }
-import ./cursors
 import ./inputs { NoQueryString }
 import ./markup { Markup, Status }
+import ./paged_lists { Paging }
 import ./passages
 import ./refusals
 import ./spans { Offset }
@@ -148,20 +149,13 @@ pub fn add(edit state: State, tx: Tx, id: Str, new: NewQuery) -> QueryReply {
   describe(state, viewer, markup, number)
 }
 
-pub type PageSize = Int where 1 <= it <= 200
-
-pub data Wanted is http.Query {
-  status: Status?,
-  waiting_for: Side?,
-  from: Text = "",
-  limit: PageSize = 50,
-}
+pub data Wanted is http.Query { status: Status?, waiting_for: Side?, paging: format.Flat<Paging> }
 
 pub data QueriesReply { queries: List<QueryReply>, next: Text? }
 QueriesReply is Json { writes_null = true }
 
 fn list(caller: SignedIn<Text>, request: Request, id: Str, wanted: Wanted) -> QueriesReply {
-  inputs.check_query_string(request, takes: ["status", "waiting_for", "from", "limit"])
+  inputs.refuse_other_names<Wanted>(request)
   database.read(request, state => read_page(state, caller, id, wanted))
 }
 
@@ -169,19 +163,24 @@ pub fn read_page(state: State, caller: SignedIn<Text>, id: Str, wanted: Wanted) 
   viewer = access.viewer_for(state, caller, id)
   markup = access.markup(state, viewer, :read_markup)
   list_name = "queries on {id}"
-  last_number = cursors.follows(list_name, wanted.from, key => key.to_int()) else 0
+  paging = wanted.paging.value
+  last_number = paging.follows(list_name, key => key.to_int()) else 0
   rest = state.queries.all().under(id).after((id, last_number))
-  page = rest.page("", wanted.limit, ((_, number), _) => {
-    if wanted.status is some(status) and markup.marks[number - 1].status != status { return none }
-    if wanted.waiting_for is some(side) and waiting_for(state, viewer, markup, number) != side {
-      return none
-    }
+  page = paging.page(
+    list_name,
+    rest,
+    query => "{query.number}",
+    ((_, number), _) => {
+      if wanted.status is some(status) and markup.marks[number - 1].status != status { return none }
+      if wanted.waiting_for is some(side) and waiting_for(state, viewer, markup, number) != side {
+        return none
+      }
 
-    describe(state, viewer, markup, number)
-  })
+      describe(state, viewer, markup, number)
+    },
+  )
 
-  next = cursors.next(list_name, page, query => "{query.number}")
-  QueriesReply { queries: page.items, next }
+  QueriesReply { queries: page.items, next: page.next }
 }
 
 fn show(

@@ -1,5 +1,5 @@
 // The edits that have been accepted, which lead from each revision of a text to the next.
-import ./markup { Refusal }
+import ./refusals { Refusal }
 import ./spans { has_quote, Offset, Prose, Span }
 
 // The words `removed` stood at `replaced`, and gave way to `size` bytes of others.
@@ -9,7 +9,7 @@ fn Edit.growth(self) -> Int { @size - (@replaced.end - @replaced.start) }
 
 // Returns the span in `text` that a client means, who read it before `edits` were made. The quote
 // is followed and never searched for, since the same words may stand elsewhere.
-pub fn locate(text: Prose, edits: [Edit], start: Offset, quote: Str) -> Span {
+pub fn follow_quote(text: Prose, edits: [Edit], start: Offset, quote: Str) -> Span {
   spec place = place_of(text.bytes, edits, start, quote.bytes)
   claim succeeds == (place is not none)
   claim if succeeds {
@@ -25,7 +25,7 @@ pub fn locate(text: Prose, edits: [Edit], start: Offset, quote: Str) -> Span {
   }
 
   at = Offset.of(moved) else fail Refusal.wrong_quote
-  spans.locate(text, at, quote) else fail Refusal.wrong_quote
+  spans.span_of_quote(text, at, quote) else fail Refusal.wrong_quote
 }
 
 // Returns where the `size` bytes at `start` have moved to, or none if an edit would have overtaken

@@ -1,3 +1,5 @@
+import ./markup
+
 fn span(start: Offset, end: Offset) -> Span { Span { start, end } }
 
 // A text, and the edits that led to it.
@@ -8,7 +10,7 @@ fn Draft.edited(self, start: Offset, end: Offset, wording: Prose) -> Draft {
   Draft { text: "{@text[..start]}{wording}{@text[end..]}", edits: @edits + [made] }
 }
 
-fn Draft.find(self, start: Offset, quote: Str) -> Span { locate(@text, @edits, start, quote) }
+fn Draft.find(self, start: Offset, quote: Str) -> Span { follow_quote(@text, @edits, start, quote) }
 
 test "a quote follows the edits before it, and not those after it" {
   draft = Draft { text: "one two three" }.edited(8, 13, "3").edited(0, 3, "“1”")
@@ -105,15 +107,15 @@ fn Archive.check(self, revision: Int) {
     quote = copy_read[quoted.start..quoted.end]
     for start in 0..=copy_read.size + 1 {
       if copy_read.slice(start, start + quote.size) != quote {
-        expect locate(@text, since, start, quote) fails :wrong_quote
+        expect follow_quote(@text, since, start, quote) fails :wrong_quote
         continue
       }
 
       mark = @markup.marks[@prompt[(revision, start, start + quote.size)]]
       if mark.is_overtaken {
-        expect locate(@text, since, start, quote) fails :stale_revision
+        expect follow_quote(@text, since, start, quote) fails :stale_revision
       } else {
-        expect locate(@text, since, start, quote) == mark.span
+        expect follow_quote(@text, since, start, quote) == mark.span
       }
     }
   }

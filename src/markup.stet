@@ -2,6 +2,7 @@
 // kept apart from the text and the queries' words, so that it's cheap to save after every change.
 import server/store
 import ./history { Edit }
+import ./refusals { Refusal }
 import ./spans { has_quote, keeps_place, max_text_size, Prose, reads, same_words, share_text, Span }
 
 pub const max_queries = 10_000
@@ -11,8 +12,9 @@ pub type Status = open | accepted | rejected | answered | withdrawn
 
 // A query's place in the text as it is now. For an accepted query, that's its wording.
 //
-// A query is overtaken once another's edit has changed its words. That has to be remembered, since
-// after a deletion the two spans may only touch.
+// A query is overtaken once another's edit has changed its words, or has inserted at the very place
+// where it was waiting to insert. That has to be remembered, since after a deletion or a rival's
+// insertion the two spans may only touch.
 pub data Mark { span: Span, status: Status = :open, is_overtaken: Bool = false }
 
 // A query's number is one more than the index of its mark. `revision` counts the accepted edits.
@@ -24,21 +26,6 @@ pub type Markup {
 
 pub Markup is store.Row
 pub Markup is Equal
-
-pub type Refusal =
-  | stale_revision
-  | wrong_quote
-  | too_many_queries
-  | too_many_stets
-  | too_many_replies
-  | already_settled
-  | no_wording
-  | stale_offer
-  | stale_reply
-  | author_replied
-  | overlaps_edit
-  | overlaps_stet
-  | too_long
 
 pub fn Markup.new() -> Markup { Markup {} }
 

@@ -1,7 +1,7 @@
 // Compares the markup with a model that has no offsets to shift. In the model each letter has an
 // identity, and a query or a stet just remembers its letters.
 import ./history
-import ./markup { Markup, Refusal }
+import ./markup { Markup }
 import ./spans { Offset, Prose, Span }
 
 // Besides its letters, the model's text has the places where a query would insert, and the seams
@@ -85,7 +85,7 @@ fn Pair.pick(self, position: Position, count: Few) -> (List<Cell>, Span) {
   from = position % (letters.size + 1)
   picked = copy letters[from..].first_items(count)
   start: Offset = @model.spell(letters[..from]).size
-  (picked, history.locate(@text, [], start, @model.spell(picked)))
+  (picked, history.follow_quote(@text, [], start, @model.spell(picked)))
 }
 
 fn Pair.take_step(edit self, step: Step) {

@@ -8,7 +8,7 @@ import ./spans { max_text_size, Offset, Prose, Span }
 pub type Pages = store.Table<(Text, Int), Private<Text>>
 
 const page_count = 64
-const first_page_size = max_text_size / page_count
+const starting_page_size = max_text_size / page_count
 
 spec fn page_bytes(pages: Pages, id: Str, number: Int) -> [u8] {
   words = pages.row((id, number))?.read(private_rows.read_as(id)) else return []
@@ -40,7 +40,7 @@ pub fn load(pages: Pages, reader: Reader) -> Prose {
 }
 
 pub fn save_new(edit pages: Pages, reader: Reader, text: Prose) {
-  cuts = List.filled_by(page_count, number => text.first_bytes(number * first_page_size).size)
+  cuts = List.filled_by(page_count, number => text.first_bytes(number * starting_page_size).size)
   save(edit pages, reader, text, cuts)
 }
 

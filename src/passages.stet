@@ -27,7 +27,7 @@ pub fn locate(
   edits = edits_between(state, viewer, revision, markup.revision)
     else fail refusals.explain(:stale_revision)
   text = access.text(state, viewer)
-  history.locate(text, edits, start, quote) catch e { fail refusals.explain(e) }
+  history.follow_quote(text, edits, start, quote) catch e { fail refusals.explain(e) }
 }
 
 // Returns none if the book never had `revision`, or left it before edits were recorded.

@@ -1,6 +1,20 @@
 // What a client is told when its request doesn't suit the manuscript as it now is.
 import error
-import ./markup { Refusal }
+
+pub type Refusal =
+  | stale_revision
+  | wrong_quote
+  | too_many_queries
+  | too_many_stets
+  | too_many_replies
+  | already_settled
+  | no_wording
+  | stale_offer
+  | stale_reply
+  | author_replied
+  | overlaps_edit
+  | overlaps_stet
+  | too_long
 
 pub fn explain(refusal: Refusal) -> error.Error {
   match refusal {

@@ -11,7 +11,7 @@ pub data Span { start: Offset, end: Offset } where start <= end
 
 // Returns the span of `quote` if that's what the text has at `start`. Clients send the words and
 // not just their offsets, so that a miscount is refused and doesn't mark the wrong ones.
-pub fn locate(text: Prose, start: Offset, quote: Str) -> Span? {
+pub fn span_of_quote(text: Prose, start: Offset, quote: Str) -> Span? {
   claim (result is not none) == has_quote(text.bytes, start, quote.bytes)
   claim if result is some(span) { span.start == start and reads(text.bytes, span, quote.bytes) }
 

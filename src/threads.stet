@@ -1,6 +1,6 @@
 // The replies to one query. The query as it was raised is entry 0, and its replies count on from 1.
 import server/store
-import ./markup { Refusal }
+import ./refusals { Refusal }
 import ./state { Query, Remark, Words }
 
 const max_replies_per_side = 20

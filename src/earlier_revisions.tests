@@ -22,9 +22,9 @@ fn stet(book: Book, revision: Int, at: Int, quote: Str) -> Reply {
   book.author.post("{book.path}/stets", passage(revision, at, quote).finish())
 }
 
-// Returns a reply's status and span, as in "201 3..6".
-fn placed(reply: Reply) -> Text {
-  "{reply.status()} {reply.int_at("start")}..{reply.int_at("end")}"
+// Returns a response's status and span, as in "201 3..6".
+fn placed(response: Reply) -> Text {
+  "{response.status()} {response.int_at("start")}..{response.int_at("end")}"
 }
 
 fn revision_of(book: Book) -> Int { book.author.get(book.path).int_at("revision") }

@@ -7,15 +7,15 @@ test "a name in a query string is refused if the route doesn't take it" {
   with_server(() => {
     book = book_with_keyed_suggestion()
     (ann, ed, queries) = (book.author, book.editor, "{book.path}/queries")
-    for (reply, field) in [
+    for (response, field) in [
       (ed.post("{queries}/1/replies?wording=Friday", `{"note":"Or this?"}`), "wording"),
       (ed.get("{queries}?status=open&state=open"), "state"),
       (ann.get("{book.path}?revision=0"), "revision"),
       (ann.put("{book.path}/team/ty?role=typesetter", `{"role":"editor"}`), "role"),
       (ann.get("/manuscripts?status=open"), "status"),
     ] {
-      expect reply.status() == 400
-      expect refusal(reply) == "400 unknown_name" and reply.text_at("field") == field
+      expect response.status() == 400
+      expect refusal(response) == "400 unknown_name" and response.text_at("field") == field
     }
 
     expect book.entries(1).size == 1

@@ -15,9 +15,9 @@ fn join(name: Str, code: Str) -> Reply {
   anonymous().post("/join", login_fields(name).put("code", code).finish())
 }
 
-fn is_turned_away(reply: Reply) -> Bool {
-  reply.status() == 403
-    and reply.body == `{"error":"bad_join_code","message":"The join code is missing or wrong."}`
+fn is_turned_away(response: Reply) -> Bool {
+  response.status() == 403
+    and response.body == `{"error":"bad_join_code","message":"The join code is missing or wrong."}`
 }
 
 test "only the exact code gets an account, and a refusal leaves the name free" {
@@ -63,11 +63,13 @@ test "only someone who has the code learns that a name is taken" {
 
 test "a stranger who asks for a name at the same time doesn't get it" {
   with_code(press_code, () => {
-    replies = simulate(only: [], () => {
+    responses = simulate(only: [], () => {
       tasks.map_index(3, i => join("bo", if i == 1 { press_code } else { "a wrong code" }))
     })
 
-    expect is_turned_away(replies[0]) and replies[1].status() == 200 and is_turned_away(replies[2])
+    expect is_turned_away(responses[0])
+      and responses[1].status() == 200
+      and is_turned_away(responses[2])
   })
 }
 
@@ -85,14 +87,14 @@ test "setting or changing the code leaves accounts and tokens working, and it's 
       expect member.get("/manuscripts").status() == 200
     }
 
-    replies = [joined, join("cy", press_code), join("cy", next_code), join("cy", next_code)]
-    expect replies.map(reply => reply.status()) == [200, 403, 200, 409]
+    responses = [joined, join("cy", press_code), join("cy", next_code), join("cy", next_code)]
+    expect responses.map(response => response.status()) == [200, 403, 200, 409]
 
     // These searches find what is there, so they'd find a code.
     scenarios.wait(10s)
     expect since.was_logged("POST /join") and scenarios.count_writes_containing("ann") > 0
     for code in [press_code, next_code] {
-      expect not replies.any(reply => reply.contains(code))
+      expect not responses.any(response => response.contains(code))
       expect since.places_reached(code).is_empty() and scenarios.count_writes_containing(code) == 0
     }
   })

@@ -157,12 +157,12 @@ test "a query is only settled by an author who has read its latest entry" (
     (book, twin) = (book_after(steps, ""), book_after(steps, "twin"))
     (before, text, latest) = (book.query(1), book.text(), book.entries(1).size - 1)
     unchecked = settle_after_reading(twin, how, none)
-    reply = settle_after_reading(book, how, latest - behind)
+    response = settle_after_reading(book, how, latest - behind)
     if unchecked.status() == 200 and behind == 0 {
-      expect reply.status() == 200 and book.text() == twin.text()
+      expect response.status() == 200 and book.text() == twin.text()
       expect book.query(1).text_at("status") == twin.query(1).text_at("status")
     } else {
-      expect refusal(reply)
+      expect refusal(response)
         == if unchecked.status() == 200 { "409 stale_reply" } else { refusal(unchecked) }
       expect book.query(1).body == before.body and book.text() == text
     }

@@ -87,7 +87,7 @@ fn upload_half_edited_sequel(team: scenes.Book, plot: Str) -> scenarios.Reply {
     book.ask("three"),
     book.offer(book.editor, 4, "3 {plot}"),
     set_role(book.author, book.path, book.typesetter.name, "typesetter"),
-  ].all(reply => reply.status() < 300)
+  ].all(response => response.status() < 300)
   book.uploaded
 }
 
@@ -164,10 +164,10 @@ test "whatever fails, a write is done whole or not at all, and is kept if it was
     done = contents(twin)
     expect status < 300 and done != undone
 
-    reply = simulate(() => send(book, write))
+    response = simulate(() => send(book, write))
     scenarios.power_loss()
     scenarios.start([])
-    expect contents(book) == done or (contents(book) == undone and reply.end != :status(status))
+    expect contents(book) == done or (contents(book) == undone and response.end != :status(status))
 
     // A client that tries again gets it done once.
     expect send(book, write).status() == status and contents(book) == done
@@ -184,7 +184,7 @@ fn expect_retries_to_do_nothing(delay: Duration, restarts: Bool) {
   uploader = team.author.with_header("idempotency-key", "upload")
   week_ends = Clock.now() + 7 * 24h
   first = send_every_write(books, uploader)
-  expect first.all(reply => reply.0 < 300)
+  expect first.all(response => response.0 < 300)
   done = (books.map(contents), uploader.get("/manuscripts").body)
 
   for due in [min(Clock.now() + delay, week_ends - 10s), week_ends - 5s] {
@@ -199,11 +199,11 @@ fn expect_retries_to_do_nothing(delay: Duration, restarts: Bool) {
   }
 }
 
-// Each write goes to a book of its own. Returns each reply's status and body.
+// Each write goes to a book of its own. Returns each response's status and body.
 fn send_every_write(books: [scenes.Book], uploader: scenarios.TestClient) -> List<(Int, Text)> {
-  replies =
+  responses =
     Write.all.map(write => send(books[Int(write)], write)) + [scenes.upload(uploader, "one")]
-  replies.map(reply => (reply.status(), reply.body))
+  responses.map(response => (response.status(), response.body))
 }
 
 test "any write that's retried within seven days is done once" (
@@ -237,25 +237,25 @@ fn path_in(book: scenes.Book, pattern: Str) -> Text {
 fn refusals_of(body: Str) -> List<scenarios.Reply> {
   book = scenes.book_with_open_suggestion()
   before = contents(book)
-  var replies = List<scenarios.Reply>()
+  var responses = List<scenarios.Reply>()
   for (method, pattern) in scenarios.served_routes() {
     if method is "GET" | "HEAD" or not pattern.starts_with("/manuscripts") { continue }
     for client in [book.author, book.editor] {
-      reply = client.call(method, path_in(book, pattern), body)
-      expect "{method} {pattern} {reply.status()}" == "{method} {pattern} 400"
-      replies.push(reply)
+      response = client.call(method, path_in(book, pattern), body)
+      expect "{method} {pattern} {response.status()}" == "{method} {pattern} 400"
+      responses.push(response)
     }
   }
 
-  expect not replies.is_empty() and contents(book) == before
-  replies
+  expect not responses.is_empty() and contents(book) == before
+  responses
 }
 
 test "no write to a manuscript ignores a field" (name: Text, value: Text?) {
   with_server(() => {
     // No route has a field that begins with a digit.
     body = json.object().put("1{name}", value).finish()
-    expect refusals_of(body).all(reply => reply.text_at("error") == "unknown_name")
+    expect refusals_of(body).all(response => response.text_at("error") == "unknown_name")
   })
 }
 
@@ -300,9 +300,9 @@ fn expect_every_route_to_refuse(name: Str, value: Str) {
     if not pattern.starts_with("/manuscripts") { continue }
     if good.split('&').any(pair => pair.cut('=').0 == name) { continue }
     for (client, query) in [(book.author, "{good}&{extra}"), (book.editor, "{extra}&{good}")] {
-      reply = client.call(method, "{path_in(book, pattern)}?{query}", good_body(route))
-      expect "{route} {reply.status()}" == "{route} 400"
-      expect reply.text_at("error") == "unknown_name" and reply.text_at("field") == name
+      response = client.call(method, "{path_in(book, pattern)}?{query}", good_body(route))
+      expect "{route} {response.status()}" == "{route} 400"
+      expect response.text_at("error") == "unknown_name" and response.text_at("field") == name
     }
   }
 

@@ -89,13 +89,13 @@ test "whatever fails, an upload is saved whole or not at all, and is kept if it 
   with_server(() => {
     ann = sign_up("ann")
     text = "0123456".repeat(10_000)  // This takes two pages.
-    reply = simulate(() => upload(ann, text))
+    response = simulate(() => upload(ann, text))
     scenarios.power_loss()
     start([])
 
     listed = ann.get("/manuscripts")
-    if reply.end is :status(201) {
-      expect listed.text_at("manuscripts.0.id") == reply.text_at("id")
+    if response.end is :status(201) {
+      expect listed.text_at("manuscripts.0.id") == response.text_at("id")
     }
 
     if listed.int_at("manuscripts.size") > 0 {

@@ -29,13 +29,13 @@ test "an editor mends a typo, and only the mended offer can be settled" {
   with_server(() => {
     (book, flo) = book_with_two_open_queries()
     expect book.offer(book.editor, 1, "stormy").status() == 201
-    for reply in [
+    for response in [
       book.accept(1),
       book.accept_offer(1, 0),
       book.accept_offer(1, 2),
       book.reject(1),
     ] {
-      expect refusal(reply) == "409 stale_offer"
+      expect refusal(response) == "409 stale_offer"
     }
 
     expect book.note(flo, 1, "I agree.").int_at("offer") == 1

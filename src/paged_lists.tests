@@ -5,9 +5,9 @@ with scenarios
 
 const sequel_text = "She came back on Tuesday."
 
-fn expect_bad_from(reply: Reply) {
-  expect reply.status() == 400
-  expect refusal(reply) == "400 bad_request" and reply.text_at("field") == "from"
+fn expect_bad_from(response: Reply) {
+  expect response.status() == 400
+  expect refusal(response) == "400 bad_request" and response.text_at("field") == "from"
 }
 
 test "a good `from` keeps its place, and a bad one doesn't give the first page" {
@@ -78,10 +78,10 @@ fn Listing.cursors(self) -> List<Text> {
 
 // A `from` either begins the page at its own item, or is refused.
 fn Listing.expect_to_heed(self, from: Str) {
-  reply = @page(from, 3)
-  index = @cursors().find(from) else return expect_bad_from(reply)
-  expect reply.int_at("{@field}.size") == 3 - index and reply.json_at("next") == "null"
-  expect reply.json_at("{@field}.0") == @page("", 3).json_at("{@field}.{index}")
+  response = @page(from, 3)
+  index = @cursors().find(from) else return expect_bad_from(response)
+  expect response.int_at("{@field}.size") == 3 - index and response.json_at("next") == "null"
+  expect response.json_at("{@field}.0") == @page("", 3).json_at("{@field}.{index}")
 }
 
 test "each list takes a `limit` from 1 to 200" {

@@ -4,7 +4,7 @@ import error
 import server/http { SignedIn }
 import server/saved_state { Tx }
 import ./manuscripts { Manuscript }
-import ./queries { NewQuery, QueriesReply, QueryReply, Wanted }
+import ./queries { NewQuery, ShownQueries, ShownQuery, Wanted }
 import ./replies { NewReply, Replies }
 import ./settling { Answer, Seen }
 import ./state { State }
@@ -27,14 +27,14 @@ pub type Call =
 
 type Outcome =
   | manuscript(Manuscript)
-  | queries(QueriesReply)
-  | query(QueryReply)
+  | queries(ShownQueries)
+  | query(ShownQuery)
   | replies(Replies)
   | stets(Stets)
   | stet(Stet)
   | refused(error.Error)
 
-fn reply_to(edit state: State, caller: SignedIn<Text>, tx: Tx, id: Str, call: Call) -> Outcome {
+fn outcome_of(edit state: State, caller: SignedIn<Text>, tx: Tx, id: Str, call: Call) -> Outcome {
   match call {
     :get_manuscript => :manuscript(manuscripts.read_one(state, caller, id))
     :get_queries(wanted) => :queries(queries.read_page(state, caller, id, wanted))
@@ -70,7 +70,7 @@ pub fn typesetter_learns_nothing(
   spec applies = tx.user_id == caller.id
     and is_held_back(one, caller.id, id)
     and is_held_back(other, caller.id, id)
-  first = reply_to(edit one, caller, tx, id, call) catch refusal { Outcome.refused(refusal) }
-  second = reply_to(edit other, caller, tx, id, call) catch refusal { Outcome.refused(refusal) }
+  first = outcome_of(edit one, caller, tx, id, call) catch refusal { Outcome.refused(refusal) }
+  second = outcome_of(edit other, caller, tx, id, call) catch refusal { Outcome.refused(refusal) }
   proof_only(if applies { first is :refused(_) and identical(first, second) })
 }

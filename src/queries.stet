@@ -24,7 +24,7 @@ pub fn add_routes(edit router: http.Router<Text>) {
 // `start` and `end` are where the query stands in the latest `revision` of the text, and
 // `quote` is what it was raised on. `wording` is the latest offer's, and `offer` is its number.
 // `last_reply` is the number of the latest entry.
-pub data QueryReply {
+pub data ShownQuery {
   number: Int,
   status: Status,
   waiting_for: Side?,
@@ -40,14 +40,14 @@ pub data QueryReply {
   answer: Text?,
 }
 
-pub QueryReply is Json { writes_null = true }
+pub ShownQuery is Json { writes_null = true }
 
-pub fn describe(state: State, viewer: Viewer, markup: Markup, number: Int) -> QueryReply {
+pub fn describe(state: State, viewer: Viewer, markup: Markup, number: Int) -> ShownQuery {
   query = access.query(state, viewer, number)
   mark = markup.marks[number - 1]
   thread = access.thread(state, viewer, number)
   offer = thread.latest_offer(query)
-  QueryReply {
+  ShownQuery {
     number,
     status: mark.status,
     waiting_for: waiting_for(state, viewer, markup, number),
@@ -89,7 +89,7 @@ fn raise(
   })
 }
 
-pub fn add(edit state: State, tx: Tx, id: Str, new: NewQuery) -> QueryReply {
+pub fn add(edit state: State, tx: Tx, id: Str, new: NewQuery) -> ShownQuery {
   spec place = (old state).place(id, new.revision, new.start, new.quote)
 
   // An editor can always query words that can be followed to the latest text, up to the limit.
@@ -151,15 +151,15 @@ pub fn add(edit state: State, tx: Tx, id: Str, new: NewQuery) -> QueryReply {
 
 pub data Wanted is http.Query { status: Status?, waiting_for: Side?, paging: format.Flat<Paging> }
 
-pub data QueriesReply { queries: List<QueryReply>, next: Text? }
-QueriesReply is Json { writes_null = true }
+pub data ShownQueries { queries: List<ShownQuery>, next: Text? }
+ShownQueries is Json { writes_null = true }
 
-fn list(caller: SignedIn<Text>, request: Request, id: Str, wanted: Wanted) -> QueriesReply {
+fn list(caller: SignedIn<Text>, request: Request, id: Str, wanted: Wanted) -> ShownQueries {
   inputs.refuse_other_names<Wanted>(request)
   database.read(request, state => read_page(state, caller, id, wanted))
 }
 
-pub fn read_page(state: State, caller: SignedIn<Text>, id: Str, wanted: Wanted) -> QueriesReply {
+pub fn read_page(state: State, caller: SignedIn<Text>, id: Str, wanted: Wanted) -> ShownQueries {
   viewer = access.viewer_for(state, caller, id)
   markup = access.markup(state, viewer, :read_markup)
   list_name = "queries on {id}"
@@ -180,7 +180,7 @@ pub fn read_page(state: State, caller: SignedIn<Text>, id: Str, wanted: Wanted) 
     },
   )
 
-  QueriesReply { queries: page.items, next: page.next }
+  ShownQueries { queries: page.items, next: page.next }
 }
 
 fn show(
@@ -189,16 +189,16 @@ fn show(
   id: Str,
   number: Int,
   _: NoQueryString,
-) -> QueryReply {
+) -> ShownQuery {
   database.read(request, state => read_one(state, caller, id, number))
 }
 
-pub fn read_one(state: State, caller: SignedIn<Text>, id: Str, number: Int) -> QueryReply {
+pub fn read_one(state: State, caller: SignedIn<Text>, id: Str, number: Int) -> ShownQuery {
   claim succeeds
     == (state.role(id, caller.id) is some(:author | :editor)
       and state.query(id, number) is not none)
 
-  // The reply has the query's own words, and says where it stands in the latest revision.
+  // The response has the query's own words, and says where it stands in the latest revision.
   claim if succeeds {
     state.query(id, number) is some(saved)
       and (result.quote, result.wording) == (saved.quote, state.wording(id, number))

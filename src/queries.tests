@@ -8,7 +8,7 @@ test "an editor raises a query, which the author can read" {
   with_server(() => {
     book = new_book("“One” two")
     expect book.suggest("two", "2").status() == 201
-    expect json.decode<QueryReply>(book.query(1).body) == QueryReply {
+    expect json.decode<ShownQuery>(book.query(1).body) == ShownQuery {
       number: 1,
       status: :open,
       waiting_for: :author,
@@ -184,12 +184,12 @@ test "a place to insert that's raised as an earlier edit is accepted moves with 
 test "queries that arrive together each get their own number and words" {
   with_server(() => {
     (book, words) = (new_book("one two three"), ["one", "two", "three"])
-    replies = simulate(only: [], () => tasks.map_index(3, i => book.ask(words[i])))
-    expect replies.map(reply => reply.int_at("number")).sorted() == [1, 2, 3]
-    for i, reply in replies {
-      saved = book.query(reply.int_at("number"))
+    responses = simulate(only: [], () => tasks.map_index(3, i => book.ask(words[i])))
+    expect responses.map(response => response.int_at("number")).sorted() == [1, 2, 3]
+    for i, response in responses {
+      saved = book.query(response.int_at("number"))
       expect book.text()[saved.int_at("start")..saved.int_at("end")] == words[i]
-      expect saved.body == reply.body
+      expect saved.body == response.body
     }
   })
 }

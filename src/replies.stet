@@ -8,7 +8,7 @@ import server/verbs { Verbs }
 import ./access
 import ./inputs { NoQueryString }
 import ./markup { has_conflict }
-import ./queries { QueryReply }
+import ./queries { ShownQuery }
 import ./refusals
 import ./state { database, Remark, State, Words }
 import ./threads { Entry, Side }
@@ -34,7 +34,7 @@ fn reply(
   })
 }
 
-pub fn add(edit state: State, tx: Tx, id: Str, number: Int, new: NewReply) -> QueryReply {
+pub fn add(edit state: State, tx: Tx, id: Str, number: Int, new: NewReply) -> ShownQuery {
   spec is_author = (old state).role(id, tx.user_id) == :author
   spec earlier = (old state).replies(id, number)
 

@@ -107,13 +107,13 @@ test "replies that arrive together are all kept, up to the limit" {
     (book, flo) = book_with_two_open_queries()
     for _ in 0..18 { _ = book.note(flo, 1, "Well?") }
     senders = [book.author, book.editor, flo, book.editor]
-    replies =
+    responses =
       simulate(only: [], () => tasks.map_index(4, i => book.note(senders[i], 1, "Note {i}")))
 
     entries = book.entries(1)
-    expect replies.map(sent => sent.status()).sorted() == [201, 201, 201, 409]
-    expect entries.size == 22 and replies[0].status() == 201
-    for i, sent in replies {
+    expect responses.map(sent => sent.status()).sorted() == [201, 201, 201, 409]
+    expect entries.size == 22 and responses[0].status() == 201
+    for i, sent in responses {
       is_kept = entries.any(entry => entry.1 == senders[i].name and entry.2 == "Note {i}")
       expect is_kept == (sent.status() == 201)
     }
@@ -124,10 +124,11 @@ test "offers that arrive together are each told their own number" {
   with_server(() => {
     book = scenes.book_with_open_suggestion()
     (senders, words) = ([book.author, book.editor], ["wild", "wet"])
-    replies = simulate(only: [], () => tasks.map_index(2, i => book.offer(senders[i], 1, words[i])))
+    responses =
+      simulate(only: [], () => tasks.map_index(2, i => book.offer(senders[i], 1, words[i])))
 
     entries = book.entries(1)
-    for i, sent in replies {
+    for i, sent in responses {
       offer = sent.int_at("offer")
       expect entries[offer] == (offer, senders[i].name, none, words[i])
     }

@@ -27,8 +27,8 @@ pub fn upload(author: TestClient, text: Str) -> Reply {
   )
 }
 
-// Returns a reply's status and its error's code, as in "409 conflict".
-pub fn refusal(reply: Reply) -> Text { "{reply.status()} {reply.text_at("error")}" }
+// Returns a response's status and its error's code, as in "409 conflict".
+pub fn refusal(response: Reply) -> Text { "{response.status()} {response.text_at("error")}" }
 
 pub fn set_role(client: TestClient, path: Str, name: Str, role: Str) -> Reply {
   client.put("{path}/team/{name}", json.object().put("role", role).finish())

@@ -10,7 +10,7 @@ import ./access { Viewer }
 import ./inputs { NoQueryString, NothingSent }
 import ./markup { has_conflict, Markup, Status }
 import ./pages { stored_text }
-import ./queries { QueryReply }
+import ./queries { ShownQuery }
 import ./refusals
 import ./spans { Prose, reads }
 import ./state { database, Remark, State, Words }
@@ -39,7 +39,7 @@ fn accept(caller: SignedIn<Text>, request: Request, id: Str, number: Int, seen: 
   })
 }
 
-pub fn accept_wording(edit state: State, tx: Tx, id: Str, number: Int, seen: Seen) -> QueryReply {
+pub fn accept_wording(edit state: State, tx: Tx, id: Str, number: Int, seen: Seen) -> ShownQuery {
   viewer = access.writer_for(state, tx, id)
   var markup = access.markup(state, viewer, :settle_query)
   var text: Prose = access.text(state, viewer)
@@ -87,7 +87,7 @@ fn reject(caller: SignedIn<Text>, request: Request, id: Str, number: Int, seen: 
   })
 }
 
-pub fn reject_wording(edit state: State, tx: Tx, id: Str, number: Int, seen: Seen) -> QueryReply {
+pub fn reject_wording(edit state: State, tx: Tx, id: Str, number: Int, seen: Seen) -> ShownQuery {
   claim succeeds
     == (may_settle(old state, tx.user_id, id, number)
       and seen.offer == (old state).last_offer(id, number)
@@ -139,7 +139,7 @@ fn answer(
   })
 }
 
-pub fn save_answer(edit state: State, tx: Tx, id: Str, number: Int, new: Answer) -> QueryReply {
+pub fn save_answer(edit state: State, tx: Tx, id: Str, number: Int, new: Answer) -> ShownQuery {
   // Any open query can be answered, so no conflict can hold up the typesetters for good.
   claim succeeds
     == (may_settle(old state, tx.user_id, id, number)
@@ -172,7 +172,7 @@ fn withdraw(
   })
 }
 
-pub fn withdraw_query(edit state: State, tx: Tx, id: Str, number: Int) -> QueryReply {
+pub fn withdraw_query(edit state: State, tx: Tx, id: Str, number: Int) -> ShownQuery {
   claim succeeds
     == ((old state).role(id, tx.user_id) == :editor
       and (old state).query(id, number) is some(query)

@@ -50,12 +50,15 @@ test "of several settlements that arrive together, one counts" {
   with_server(() => {
     book = new_book("one")
     _ = book.suggest("one", "1")
-    replies = simulate(only: [], () => {
+    responses = simulate(only: [], () => {
       tasks.map_index(3, i => if i == 0 { book.reject(1) } else { book.answer(1, "No, {i}.") })
     })
 
-    [winner] = replies.filter(reply => reply.status() == 200) else panic("not exactly one won")
-    expect replies.all(reply => reply.status() == 200 or refusal(reply) == "409 already_settled")
+    [winner] =
+      responses.filter(response => response.status() == 200) else panic("not exactly one won")
+    expect responses.all(
+      response => response.status() == 200 or refusal(response) == "409 already_settled"
+    )
     expect book.query(1).body == winner.body
   })
 }
@@ -84,10 +87,10 @@ test "of two overlapping edits that arrive together, one is refused and stays op
   with_server(() => {
     book = new_book("one two three")
     _ = (book.suggest("one two", "12"), book.suggest("two three", "23"))
-    replies = simulate(only: [], () => tasks.map_index(2, i => book.accept(i + 1)))
+    responses = simulate(only: [], () => tasks.map_index(2, i => book.accept(i + 1)))
 
-    (loser, text) = if replies[0].status() == 200 { (2, "12 three") } else { (1, "one 23") }
-    expect refusal(replies[loser - 1]) == "409 overlaps_edit"
+    (loser, text) = if responses[0].status() == 200 { (2, "12 three") } else { (1, "one 23") }
+    expect refusal(responses[loser - 1]) == "409 overlaps_edit"
     expect book.text() == text and book.query(loser).text_at("status") == "open"
     expect refusal(book.collect()) == "409 unresolved_queries"
     expect book.reject(loser).status() == 200 and book.collect().text_at("text") == text
@@ -107,8 +110,8 @@ test "a typesetter who asks as the last edit is accepted never gets the text wit
   with_server(() => {
     book = new_book("one two")
     _ = book.suggest("one", "1")
-    (_, reply) = simulate(only: [], () => tasks.all(() => book.accept(1), () => book.collect()))
-    expect reply.status() == 409 or reply.text_at("text") == "1 two"
+    (_, response) = simulate(only: [], () => tasks.all(() => book.accept(1), () => book.collect()))
+    expect response.status() == 409 or response.text_at("text") == "1 two"
   })
 }
 
@@ -117,18 +120,18 @@ test "whatever fails, an acknowledged edit is kept, and none is half done or don
   with_server(() => {
     book = new_book("one two three")
     _ = (book.suggest("", "zero "), book.suggest("two", "2"), book.ask("three"))
-    replies = simulate(() => tasks.map_index(2, i => book.accept(i + 1)))
+    responses = simulate(() => tasks.map_index(2, i => book.accept(i + 1)))
 
     is_accepted = [1, 2].map(number => book.query(number).text_at("status") == "accepted")
-    for i, reply in replies {
-      if reply.end is :status(200) { expect is_accepted[i] }
+    for i, response in responses {
+      if response.end is :status(200) { expect is_accepted[i] }
     }
 
     (zero, two) =
       (if is_accepted[0] { "zero " } else { "" }, if is_accepted[1] { "2" } else { "two" })
     expect book.text() == "{zero}one {two} three" and words_of(book, 3) == "three"
 
-    // A client that got no reply tries again.
+    // A client that got no response tries again.
     for i in 0..2 {
       expect book.accept(i + 1).status() == if is_accepted[i] { 409 } else { 200 }
     }
@@ -150,8 +153,8 @@ test "an edit that would make the text too long is refused, and its query stays 
 test "an accept that brings wording of its own is refused, and changes nothing" {
   with_server(() => {
     book = book_with_open_suggestion()
-    reply = book.author.post("{book.path}/queries/1/accept", `{"wording":"wild"}`)
-    expect refusal(reply) == "400 unknown_name" and reply.text_at("field") == "wording"
+    response = book.author.post("{book.path}/queries/1/accept", `{"wording":"wild"}`)
+    expect refusal(response) == "400 unknown_name" and response.text_at("field") == "wording"
     expect book.text() == "It was a dark night."
     expect book.author.get(book.path).int_at("revision") == 0
     expect book.query(1).text_at("status") == "open"
@@ -168,8 +171,8 @@ test "a reject that brings a reason is refused, and its query stays open" {
   with_server(() => {
     book = book_with_open_suggestion()
     path = "{book.path}/queries/1/reject"
-    reply = book.author.post(path, `{"answer":"It echoes the title."}`)
-    expect refusal(reply) == "400 unknown_name" and reply.text_at("field") == "answer"
+    response = book.author.post(path, `{"answer":"It echoes the title."}`)
+    expect refusal(response) == "400 unknown_name" and response.text_at("field") == "answer"
     expect book.query(1).text_at("status") == "open"
 
     expect book.author.post(path, `{}`).status() == 200
@@ -196,8 +199,8 @@ test "an accept or a reject that brings words in its query string is refused" {
     book = book_with_open_suggestion()
     path = "{book.path}/queries/1/{action}"
     for query in ["wording=wild", "wording", "&w%6Frding=wild&answer=No"] {
-      reply = book.author.post("{path}?{query}", "")
-      expect refusal(reply) == "400 unknown_name" and reply.text_at("field") == "wording"
+      response = book.author.post("{path}?{query}", "")
+      expect refusal(response) == "400 unknown_name" and response.text_at("field") == "wording"
     }
 
     expect book.author.post("{path}?=wild", `{}`).status() == 400

@@ -45,7 +45,7 @@ pub fn add(edit state: State, tx: Tx, id: Str, new: NewStet) -> Stet {
       and (old state).markup(id) is some(was)
       and (was.stets.size < 10_000 or is_marked(was, start, start + new.quote.size)))
 
-  // The stet is saved where the named words now stand, and the reply says where that is.
+  // The stet is saved where the named words now stand, and the response says where that is.
   claim if succeeds {
     place == result.start
       and result.end == result.start + new.quote.size

@@ -53,8 +53,8 @@ test "a team has at most 100 members, whose roles can still change" {
     book = new_book("one")
     for i in 4..=101 {
       _ = sign_up("member{i}")
-      reply = set_role(book.author, book.path, "member{i}", "editor")
-      expect if i <= 100 { reply.status() == 204 } else { refusal(reply) == "409 team_full" }
+      response = set_role(book.author, book.path, "member{i}", "editor")
+      expect if i <= 100 { response.status() == 204 } else { refusal(response) == "409 team_full" }
     }
 
     expect set_role(book.author, book.path, "ed", "typesetter").status() == 204

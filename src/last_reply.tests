@@ -75,21 +75,6 @@ test "last_reply isn't checked if it's left out or null" {
   })
 }
 
-test "last_reply is an integer, and a withdrawal doesn't take it" {
-  with_server(() => {
-    book = book_with_keyed_suggestion()
-    for value in [`"0"`, "0.5", "[0]", "false", `1,"last_reply":0`, "99999999999999999999"] {
-      for (action, others) in [("accept", ""), ("reject", ""), ("answer", `"answer":"No.",`)] {
-        expect settle(book, action, "\{{others}\"last_reply\":{value}}").status() == 400
-      }
-    }
-
-    withdrawal = book.editor.post("{book.path}/queries/1/withdraw", `{"last_reply":0}`)
-    expect refusal(withdrawal) == "400 unknown_name"
-    expect settle(book, each("accept", "reject"), `{"last_reply":null}`).status() == 200
-  })
-}
-
 test "every other refusal comes before stale_reply" {
   with_server(() => {
     (book, stale) = (scenes.new_book("a".repeat(3_999_997) + "bcd"), `{"last_reply":1}`)

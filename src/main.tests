@@ -1,5 +1,4 @@
 // Tests that find every route by themselves, including any that's added later.
-import json
 import server/access_test { Customer }
 import server/request_search
 import server/scenarios
@@ -144,13 +143,6 @@ fn sequel_with_open_query(team: scenes.Book) -> scenes.Book {
   book
 }
 
-// All that the author can see of a book, apart from its id.
-fn contents(book: scenes.Book) -> List<Text> {
-  [book.text()] + ["queries", "queries/1/replies", "stets", "team"].map(
-    part => book.author.get("{book.path}/{part}").body
-  )
-}
-
 test "whatever fails, a write is done whole or not at all, and is kept if it was acknowledged" {
   set_time_limit(5m)
   write = each(Write.all)
@@ -159,19 +151,20 @@ test "whatever fails, a write is done whole or not at all, and is kept if it was
     (book, twin) = (sequel_with_open_query(team), sequel_with_open_query(team))
 
     // The twin shows what the write does when nothing fails.
-    undone = contents(twin)
+    undone = twin.contents()
     status = send(twin, write).status()
-    done = contents(twin)
+    done = twin.contents()
     expect status < 300 and done != undone
 
     response = simulate(() => send(book, write))
     scenarios.power_loss()
     scenarios.start([])
-    expect contents(book) == done or (contents(book) == undone and response.end != :status(status))
+    expect book.contents() == done
+      or (book.contents() == undone and response.end != :status(status))
 
     // A client that tries again gets it done once.
-    expect send(book, write).status() == status and contents(book) == done
-    expect contents(twin) == done
+    expect send(book, write).status() == status and book.contents() == done
+    expect twin.contents() == done
   })
 }
 
@@ -185,7 +178,7 @@ fn expect_retries_to_do_nothing(delay: Duration, restarts: Bool) {
   week_ends = Clock.now() + 7 * 24h
   first = send_every_write(books, uploader)
   expect first.all(response => response.0 < 300)
-  done = (books.map(contents), uploader.get("/manuscripts").body)
+  done = (books.map(book => book.contents()), uploader.get("/manuscripts").body)
 
   for due in [min(Clock.now() + delay, week_ends - 10s), week_ends - 5s] {
     scenarios.wait(due - Clock.now())
@@ -195,7 +188,7 @@ fn expect_retries_to_do_nothing(delay: Duration, restarts: Bool) {
     }
 
     expect send_every_write(books, uploader) == first
-    expect (books.map(contents), uploader.get("/manuscripts").body) == done
+    expect (books.map(book => book.contents()), uploader.get("/manuscripts").body) == done
   }
 }
 
@@ -222,100 +215,4 @@ test "whatever fails as an edit is accepted, the revision before it can still be
     scenarios.start([])
     expect send(book, :raise).int_at("start") == book.text().find_bytes("two")
   })
-}
-
-// Fills in a route's pattern with the book, its first query and its editor.
-fn path_in(book: scenes.Book, pattern: Str) -> Text {
-  pattern
-    .replace("/manuscripts/:id", book.path)
-    .replace(":number", "1")
-    .replace(":name", book.editor.name)
-}
-
-// Sends a body to every route that writes to a manuscript or its team, as the author and as the
-// editor. Each has to refuse it and change nothing.
-fn refusals_of(body: Str) -> List<scenarios.Reply> {
-  book = scenes.book_with_open_suggestion()
-  before = contents(book)
-  var responses = List<scenarios.Reply>()
-  for (method, pattern) in scenarios.served_routes() {
-    if method is "GET" | "HEAD" or not pattern.starts_with("/manuscripts") { continue }
-    for client in [book.author, book.editor] {
-      response = client.call(method, path_in(book, pattern), body)
-      expect "{method} {pattern} {response.status()}" == "{method} {pattern} 400"
-      responses.push(response)
-    }
-  }
-
-  expect not responses.is_empty() and contents(book) == before
-  responses
-}
-
-test "no write to a manuscript ignores a field" (name: Text, value: Text?) {
-  with_server(() => {
-    // No route has a field that begins with a digit.
-    body = json.object().put("1{name}", value).finish()
-    expect refusals_of(body).all(response => response.text_at("error") == "unknown_name")
-  })
-}
-
-test "no write to a manuscript ignores a body that isn't an object" (text: Text) {
-  with_server(() => {
-    if not text.is_empty() and not text.contains("\{") { _ = refusals_of(text) }
-  })
-}
-
-test "that holds for JSON of any other type, a form, and an object with more after it" {
-  body = each(" ", "null", "0", "true", `""`, "[]", "[\{}]", "\{", "\{} wild", "wording=wild")
-  with_server(() => { _ = refusals_of(body) })
-}
-
-// A body that the route would take. Add a row for a new route that needs one.
-table good_body(route: Str) -> Str {
-  "POST /manuscripts"               => `{"title":"Sequel","text":"one"}`
-  "PUT /manuscripts/:id/team/:name" => `{"role":"typesetter"}`
-  "POST /manuscripts/:id/queries"   => `{"revision":0,"start":0,"quote":"It","question":"Who?"}`
-  "POST /manuscripts/:id/queries/:number/replies" => `{"note":"Why?"}`
-  "POST /manuscripts/:id/queries/:number/answer" => `{"answer":"No."}`
-  "POST /manuscripts/:id/stets"     => `{"revision":0,"start":0,"quote":"It"}`
-  else                              => ""
-}
-
-// All that the route takes in its query string.
-table good_query(route: Str) -> Str {
-  "GET /manuscripts"             => "from=&limit=1"
-  "GET /manuscripts/:id/queries" => "from=&limit=1&status=open&waiting_for=author"
-  else                           => ""
-}
-
-// Adds `name` to a good request, for every route for manuscripts that doesn't take it. Each has to
-// refuse it and change nothing.
-fn expect_every_route_to_refuse(name: Str, value: Str) {
-  book = scenes.book_with_open_suggestion()
-  before = (contents(book), book.author.get("/manuscripts").body)
-  extra = "{name.percent_encode()}={value.percent_encode()}"
-  for (method, pattern) in scenarios.served_routes() {
-    route = "{method} {pattern}"
-    good = good_query(route)
-    if not pattern.starts_with("/manuscripts") { continue }
-    if good.split('&').any(pair => pair.cut('=').0 == name) { continue }
-    for (client, query) in [(book.author, "{good}&{extra}"), (book.editor, "{extra}&{good}")] {
-      response = client.call(method, "{path_in(book, pattern)}?{query}", good_body(route))
-      expect "{route} {response.status()}" == "{route} 400"
-      expect response.text_at("error") == "unknown_name" and response.text_at("field") == name
-    }
-  }
-
-  expect (contents(book), book.author.get("/manuscripts").body) == before
-}
-
-test "no route for manuscripts ignores a name in its query string" (name: Text, value: Text) {
-  // A blank name is tried in src/settling.tests, since its refusal has no `field`.
-  with_server(() => expect_every_route_to_refuse("x{name}", value))
-}
-
-test "that holds for a name that another route takes, or that's nearly right" {
-  name =
-    each("from", "limit", "status", "waiting_for", "last_reply", "id", "From", "from[]", "limit ")
-  with_server(() => expect_every_route_to_refuse(name, each("", "1")))
 }

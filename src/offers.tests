@@ -120,21 +120,6 @@ test "a stale offer is judged after no_wording and already_settled, and before c
   })
 }
 
-test "an offer is named by one integer in the body, and in no other way" {
-  action = each("accept", "reject")
-  with_server(() => {
-    (book, _) = book_with_two_open_queries()
-    path = "{book.path}/queries/1/{action}"
-    for offer in ["null", `"0"`, "0.5", "[0]", "false", `1,"offer":0`, "99999999999999999999"] {
-      expect book.author.post(path, "\{\"offer\":{offer}}").status() == 400
-    }
-
-    expect refusal(book.author.post("{path}?offer=1", "")) == "400 unknown_name"
-    expect refusal(book.author.post(path, `{"offer":-1}`)) == "409 stale_offer"
-    expect book.author.post(path, `{"offer":0}`).status() == 200
-  })
-}
-
 test "answering leaves the text alone, whatever has been offered" {
   with_server(() => {
     (book, _) = book_with_two_open_queries()

@@ -145,6 +145,13 @@ pub fn Book.entries(self, number: Int) -> List<(Int, Text, Text?, Text?)> {
   listed.replies.map(entry => (entry.number, entry.by, entry.note, entry.wording))
 }
 
+// All that the author can see of a book, apart from its id.
+pub fn Book.contents(self) -> List<Text> {
+  [@text()] + ["queries", "queries/1/replies", "stets", "team"].map(
+    part => @author.get("{@path}/{part}").body
+  )
+}
+
 pub fn Book.collect(self) -> Reply { @typesetter.get(@path) }
 
 pub fn Book.stet(self, quote: Str) -> Reply {

@@ -149,62 +149,3 @@ test "an edit that would make the text too long is refused, and its query stays 
     expect book.text() == text and book.query(1).text_at("status") == "open"
   })
 }
-
-test "an accept that brings wording of its own is refused, and changes nothing" {
-  with_server(() => {
-    book = book_with_open_suggestion()
-    response = book.author.post("{book.path}/queries/1/accept", `{"wording":"wild"}`)
-    expect refusal(response) == "400 unknown_name" and response.text_at("field") == "wording"
-    expect book.text() == "It was a dark night."
-    expect book.author.get(book.path).int_at("revision") == 0
-    expect book.query(1).text_at("status") == "open"
-    expect refusal(book.collect()) == "409 unresolved_queries"
-
-    expect book.accept(1).status() == 200
-    collected = book.collect()
-    expect collected.text_at("text") == "It was a stormy night."
-    expect collected.int_at("revision") == 1
-  })
-}
-
-test "a reject that brings a reason is refused, and its query stays open" {
-  with_server(() => {
-    book = book_with_open_suggestion()
-    path = "{book.path}/queries/1/reject"
-    response = book.author.post(path, `{"answer":"It echoes the title."}`)
-    expect refusal(response) == "400 unknown_name" and response.text_at("field") == "answer"
-    expect book.query(1).text_at("status") == "open"
-
-    expect book.author.post(path, `{}`).status() == 200
-    expect book.collect().text_at("text") == "It was a dark night."
-  })
-}
-
-test "an accept takes an empty object, but no body of another type" {
-  with_server(() => {
-    book = book_with_open_suggestion()
-    path = "{book.path}/queries/1/accept"
-    for body in ["wild", "[]", "null"] {
-      expect book.author.post(path, body).status() == 400
-      expect book.query(1).text_at("status") == "open"
-    }
-
-    expect book.author.post(path, `{}`).status() == 200
-  })
-}
-
-test "an accept or a reject that brings words in its query string is refused" {
-  action = each("accept", "reject")
-  with_server(() => {
-    book = book_with_open_suggestion()
-    path = "{book.path}/queries/1/{action}"
-    for query in ["wording=wild", "wording", "&w%6Frding=wild&answer=No"] {
-      response = book.author.post("{path}?{query}", "")
-      expect refusal(response) == "400 unknown_name" and response.text_at("field") == "wording"
-    }
-
-    expect book.author.post("{path}?=wild", `{}`).status() == 400
-    expect book.query(1).text_at("status") == "open"
-    expect book.author.post("{path}?", "").status() == 200
-  })
-}

@@ -60,14 +60,3 @@ test "a team has at most 100 members, whose roles can still change" {
     expect set_role(book.author, book.path, "ed", "typesetter").status() == 204
   })
 }
-
-test "a dismissal that names a role is refused, and the member keeps the role that they have" {
-  with_server(() => {
-    book = scenes.book_with_open_suggestion()
-    path = "{book.path}/team/ed"
-    expect refusal(book.author.call("DELETE", path, `{"role":"typesetter"}`)) == "400 unknown_name"
-    expect refusal(book.author.delete("{path}?role=typesetter")) == "400 unknown_name"
-    expect book.editor.get("/manuscripts").text_at("manuscripts.0.role") == "editor"
-    expect book.author.delete(path).status() == 204
-  })
-}

@@ -45,7 +45,7 @@ test "whoever can sign up can be put on a team" (start: Text, end: Text) {
   })
 }
 
-test "that holds with any ASCII character at the start, middle or end of their name" {
+test "a name with any ASCII character at its start, middle or end is refused or can join a team" {
   with_server(() => {
     book = new_book("one")
     for code in 0..128 {

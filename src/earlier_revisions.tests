@@ -122,7 +122,7 @@ test "a query or a stet on a passage that has since been edited is stale" {
   })
 }
 
-test "so is a place to insert, once a deletion has brought an insertion there" {
+test "a place to insert is stale once a deletion has brought an insertion there" {
   with_server(() => {
     book = new_book("One. Two. Three.")
     _ = (raise(book, 0, 5, "Two. ", ""), raise(book, 0, 10, "", "New. "))

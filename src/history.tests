@@ -132,7 +132,7 @@ test "a late query ends up where a prompt one did" (steps: [(Choice, Wording); 6
   compare(steps)
 }
 
-test "that holds after every two edits" {
+test "after every two edits, a late query ends up where a prompt one did" {
   for code in 0..(20 * 3).pow(2) {
     compare([(code % 20, code / 20 % 3), (code / 60 % 20, code / 1_200)])
   }

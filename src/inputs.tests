@@ -50,7 +50,7 @@ test "no write to a manuscript ignores a body that isn't an object" (text: Text)
   })
 }
 
-test "that holds for JSON of any other type, a form, and an object with more after it" {
+test "no write to a manuscript ignores JSON of another type, a form, or what follows an object" {
   body = each(" ", "null", "0", "true", `""`, "[]", "[\{}]", "\{", "\{} wild", "wording=wild")
   with_server(() => { _ = refusals_of(body) })
 }
@@ -99,7 +99,7 @@ test "no route for manuscripts ignores a name in its query string" (name: Text, 
   with_server(() => expect_every_route_to_refuse("x{name}", value))
 }
 
-test "that holds for a name that another route takes, or that's nearly right" {
+test "no route for manuscripts ignores a name that another route takes, or that's nearly right" {
   name =
     each("from", "limit", "status", "waiting_for", "last_reply", "id", "From", "from[]", "limit ")
   with_server(() => expect_every_route_to_refuse(name, each("", "1")))

@@ -117,7 +117,7 @@ test "with a code of under 12 bytes the service says why, and doesn't start or t
   })
 }
 
-test "12 bytes are enough, however few characters they make" {
+test "12 bytes are enough for a join code, however few characters they make" {
   code = each("twelve-bytes", "校正校正", " ten spaced ")
   with_code(code, () => {
     expect is_turned_away(send_login("/join", "bo")) and join("bo", code).status() == 200
@@ -130,7 +130,7 @@ test "without a code sign-up is open" {
   })
 }
 
-test "any other code is refused" (code: Text) {
+test "any code but the join code is refused" (code: Text) {
   with_code(press_code, () => {
     for wrong in [code, "{press_code}{code}", "{code}{press_code}"] {
       if wrong != press_code { expect is_turned_away(join("bo", wrong)) }

@@ -162,7 +162,7 @@ fn compare(steps: [Step]) {
 
 test "the markup agrees with the model" (steps: List<Step>) { compare(steps) }
 
-test "it agrees on every three queries that start close together, accepted in turn" {
+test "the markup agrees with the model on every three nearby queries, accepted in turn" {
   for code in 0..(4 * 3 * 2).pow(3) {
     var raises = List<Step>(), accepts = List<Step>(), rest = code
     for number in 0..3 {

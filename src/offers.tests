@@ -81,7 +81,7 @@ test "wording that could never be accepted is refused, but a note is taken" {
   })
 }
 
-test "so is wording for a query whose words were deleted, or whose place a rival took" {
+test "wording is refused for a query whose words were deleted, or whose place a rival took" {
   (quote, wording) = each(("two", ""), ("", "zero "))
   with_server(() => {
     book = scenes.new_book("one two")

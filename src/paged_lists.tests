@@ -120,7 +120,7 @@ test "no list ignores a `from` that's made up or damaged" (at: u8, removed: u8, 
   })
 }
 
-test "that holds wherever a cursor is cut short, or has a character lost or changed" {
+test "no list ignores a cursor that's cut short anywhere, or has any character lost or changed" {
   with_server(() => {
     for list in listings() {
       good = list.cursors()[1]

@@ -89,7 +89,7 @@ test "a query waits for an editor just while its latest entry is the author's" {
   })
 }
 
-test "the list takes whose turn it is together with a status and paging" {
+test "the list of queries takes whose turn it is together with a status and paging" {
   with_server(() => {
     book = new_book("one")
     for _ in 0..7 { _ = book.ask("one") }

@@ -39,6 +39,7 @@ fn accept(caller: SignedIn<Text>, request: Request, id: Str, number: Int, seen: 
   })
 }
 
+// This is proved like the other ways to settle, but its claims are on `claims_of_accept_wording`.
 pub fn accept_wording(edit state: State, tx: Tx, id: Str, number: Int, seen: Seen) -> ShownQuery {
   viewer = access.writer_for(state, tx, id)
   var markup = access.markup(state, viewer, :settle_query)
@@ -52,10 +53,10 @@ pub fn accept_wording(edit state: State, tx: Tx, id: Str, number: Int, seen: See
   queries.describe(state, viewer, markup, number)
 }
 
-// Nothing calls this. It holds the claims of `accept_wording`, because with claims of its own the
-// prover stops reading that function's body, which the proofs of `State.rules` need. Those rules
-// say what an accepted edit does to the text and the spans.
-pub fn accepts_when_it_should(edit state: State, tx: Tx, id: Str, number: Int, seen: Seen) {
+// This is only a proof, and nothing calls it. If `accept_wording` had these claims itself, the
+// prover would stop reading its body, which the proofs of `State.rules` need. Those rules say what
+// an accepted edit does to the text and the spans.
+fn claims_of_accept_wording(edit state: State, tx: Tx, id: Str, number: Int, seen: Seen) {
   // The author can accept the latest offer if it has no conflict and fits. A refusal changes
   // nothing.
   claim succeeds

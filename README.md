@@ -1,14 +1,36 @@
 # Manuscript Query Settlements
 
-An HTTP service where editors raise queries on a manuscript and work out the wording with its author,
-the author settles them, and typesetters collect the text once none is open.
+Before a book is typeset, its editors and its author have to settle every open question about the
+text. This HTTP service is where they do that. It stores the manuscript, and gives it to a typesetter
+only while no question is open.
+
+## How it works
+Whoever uploads a manuscript is its **author**, and chooses the **editors** and **typesetters** who make
+up the rest of its team.
+
+An editor raises a **query**, which is a question about an exact span of the text, often with suggested
+wording. The author and the editors can talk it over in **replies**, which may bring other wording. The
+query as raised is **entry** 0 of that thread, and its replies are numbered from 1. An entry that has
+wording is an **offer**, and each offer replaces the one before.
+
+The author **settles** a query by accepting its latest offer, rejecting that offer or answering the
+question. Until the author replies, the editor who raised it can also withdraw it. Only accepting
+changes the text. Each accepted edit makes a new **revision** of the text, counting from 0 for the
+upload, and the other queries move with their words.
+
+The author can also mark a span **stet**, a proofreader's word which means that it must stay as written.
+An edit that overlaps a stet, or wording that was already accepted, is refused. A stet can't be lifted,
+and accepted wording can't be corrected, even by a later query.
+
+A typesetter can collect the text whenever no query is open, even before any has been raised.
 
 ## Running it
 
     stet build
     tmp/main
 
-It listens on `HOST`:`PORT` (127.0.0.1:8080), and keeps its data in the folder `DATA` (data/).
+It listens on `HOST`:`PORT` (127.0.0.1:8080), and keeps its data in the folder `DATA` (data/). Before
+you give it real books, see [Memory](#memory).
 
 **Set `JOIN_CODE` if anyone but your own people can reach it,** and give them that code. Without one,
 anyone may sign up, and a stranger's uploads can fill the memory and stop every book. Those who have
@@ -16,7 +38,8 @@ the code are trusted: they can still fill the memory or flood the service. It ne
 bytes, and with fewer, or an empty one, the service doesn't start. Make it long and random, since
 nothing limits guesses at it. Setting or changing it leaves existing accounts and tokens working.
 
-With no code set, and with curl and jq:
+This example takes one book from its author, ann, past its editor, ed, to its typesetter, ty. It needs
+curl and jq, and a new service with no join code.
 
 ```sh
 call() { curl -s -X "$2" "127.0.0.1:8080$3" -H "Authorization: Bearer $1" ${4:+--json "$4"}; echo; }
@@ -31,39 +54,12 @@ call $ed POST $book/queries '{"revision":0,"start":9,"quote":"dark","question":"
 call $ty GET $book                      # 409 unresolved_queries
 call $ann POST $book/queries/1/accept
 
-# ed is still reading revision 0, and the reply says that the word is now at 35.
+# ed is still reading revision 0, and the response says that the word is now at 35.
 call $ed POST $book/queries '{"revision":0,"start":33,"quote":"Tuesday","question":"Which day?"}'
 call $ann POST $book/queries/2/replies '{"wording":"Monday"}'   # her own wording, as offer 1
 call $ann POST $book/queries/2/accept '{"offer":1}'
 call $ty GET $book                      # "It was a stormy night. She left on Monday."
 ```
-
-## Memory
-Every book is kept in memory, and none can be deleted. `STET_MEMORY` sets the limit, as in
-`STET_MEMORY=1G tmp/main`. Without it, that's the container's limit or the machine's whole memory.
-
-**Give it 300 MB, plus 10 MB for each book of 4 MB, or 2.5 MB for each of 600 KB** (a novel of about
-100,000 words).
-
-| `STET_MEMORY` | Choose it for this many 4 MB books | Or this many of 600 KB | Requests began to fail at |
-|-|-|-|-|
-| `500M` | 20 | 80 | 80 of 4 MB, or 544 of 600 KB |
-| `1G` | 70 | 280 | 170, or 1,139 |
-| `2G` | 170 | 680 | 346, or 2,307 |
-
-Each choice was measured on the built server, with 100 settled queries on every book. Each query had a
-question and a note of 200 bytes, and every write had an `idempotency-key`. After a restart it served
-eight readers at once, an accept, a login and the largest upload. The last column is for books with
-one query each, so don't plan on it. A query like those takes about 3 KB while its keys last, so add
-7 MB for every 1,000 more. Long threads take far more (see Limits, below).
-
-**If memory fills,** writes get 507, 503 or 500, and a large book can get 503 even when it's only read.
-Signing up can fail too. With `200M`, that began at about 30 books of 4 MB. The log warns earlier, with
-"half of memory is used". Nothing that was saved is lost, but a restart alone won't help. To recover:
-1. Stop the service, and start it on the same `DATA` with a larger `STET_MEMORY`, chosen as above. The
-   machine or container has to have that much.
-2. Retry each write that failed, under its `idempotency-key`. If it had none, look first, since one
-   that got a 500 or a 503 may have been saved.
 
 ## Routes
 `POST /join` and `POST /login` take `{name, password}` and return a bearer `token`, which
@@ -74,9 +70,9 @@ first character is refused.
 **Keep your password safe.** There's no sign-in by email, and a password can't be changed or reset,
 so a book whose author is locked out can't be finished.
 
-Whoever uploads a manuscript is its author. Below, `…` is `/manuscripts/ID`.
+Below, `…` is `/manuscripts/ID`.
 
-| Route | Who | Body or reply |
+| Route | Who | Body or response |
 |-|-|-|
 | `POST /manuscripts` | anyone signed in | `{title, text}` |
 | `GET /manuscripts` | anyone signed in | Theirs, each with their `role` and its `open_queries` |
@@ -94,15 +90,58 @@ Whoever uploads a manuscript is its author. Below, `…` is `/manuscripts/ID`.
 | `POST …/stets` | author | `{revision, start, quote}` |
 | `GET …/stets` | author, editor | Each stet's `start` and `end` now |
 
-The lists of manuscripts and queries come in pages: pass a reply's `next` as `?from=`, with a `limit`
-of up to 200. A page of large items can be shorter, so go on until `next` is null. A `next` keeps
+Two books can have the same title, and two people's names can look alike. Anyone can put you on their
+team, so go by a book's `id`.
+
+### Naming a span
+`start` and `end` count bytes of UTF-8, and `end` isn't included. To name a span, send the `revision` of
+the text that you read, where the span starts, and its words as `quote`. An empty `quote` is a place to
+insert, and an empty `wording` deletes. Spans that only touch don't overlap, and text that's inserted
+at a span's edge stays outside it.
+
+A query is **overtaken** once another's accepted edit overlaps its words, or inserts at the very place
+where it's waiting to insert. If the edit overlaps it, its span takes in the new wording. A query has a
+**conflict** if it's overtaken, or overlaps a stet or an accepted edit, and it then can't be accepted.
+
+### Working from an earlier copy
+A query or a stet may name any earlier `revision`, with `start` and `quote` as they were then. The
+response gives its place in the latest text. If that revision didn't have the quote at `start`, it gets
+`wrong_quote`. It only gets `stale_revision` if:
+- An edit that was accepted since then overlaps the quote, or inserted text at the very place that an
+  empty quote names, even if it was a deletion that brought the two together. An edit that only
+  touches its edge does no harm.
+- The revision is negative, or the book hasn't reached it.
+- The revision was already out of date when the service was upgraded to keep a record of edits.
+
+### Replying and settling
+A reply's wording has to differ from the quote, and is refused if the query has a conflict, though a
+note is still taken. Only accepting changes the text, even if the offer is the author's own: an answer
+never does. A query's `status` is `open`, `accepted`, `rejected`, `answered` or `withdrawn`. While it's
+open, `waiting_for` is `editor` if its latest entry is the author's, and otherwise `author`.
+
+A query's `last_reply` is the number of its latest entry, which is 0 until someone replies. With an
+accept, a reject or an answer, send the number of the last entry that you read as `last_reply`. If that
+isn't the latest, you get 409 `stale_reply` and the query stays open, though any other refusal comes
+first. **If it's left out or null, it isn't checked,** and you may settle a note that you never saw.
+Anything else that isn't an integer gets 400.
+
+### Lists
+The lists of manuscripts and queries come in pages: pass a response's `next` as `?from=`, with a `limit`
+from 1 to 200. A page of large items can be shorter, so go on until `next` is null. A `next` keeps
 working after a restart, with another `limit` or filter, and when the item that it follows has left
 the list. An empty `from` is the first page. One that's made up, damaged or from another list gets
 400 `bad_request`, with "from" in `field`.
 
+### Retries
 Send an `idempotency-key` header to make a write to a manuscript safe to retry. **A key lasts seven
 days from the first request,** even across a restart, and a retry after that is a new request. A retry
-gets the first reply, or 409 `already_done` if that had over 2,000 bytes and memory was half full.
+gets the first response, or 409 `already_done` if that had over 2,000 bytes and memory was half full.
+
+### Refusals
+A refusal looks like `{"error":"overlaps_stet","message":"…"}`, and changes nothing. Someone outside
+the team gets 404, and the wrong role 403. The main 409s are `overlaps_edit`, `overlaps_stet`,
+`already_settled`, `no_wording`, `author_replied`, `too_many_replies`, `unresolved_queries`,
+`wrong_quote` and `stale_revision`. `stale_offer` means that the offer you named isn't the latest.
 
 Where the table says "No body", `{}` will do too. Any other body gets 400 (or 413 past 160,000
 bytes). A field in it gets `unknown_name`, with its name in `field`. Accept and reject are as strict
@@ -111,129 +150,134 @@ about anything but `offer` and `last_reply` in the body.
 Only the two paged lists take a query string. On any route at or under `/manuscripts`, a name there
 that the route doesn't take gets 400 `unknown_name` too.
 
-**Replies and offers.** Each entry that has wording is an offer, and replaces the one before. Wording
-has to differ from the quote, and is refused if the query has a conflict, though a note is still
-taken. Only accepting changes the text, even if the offer is the author's own: an answer never does.
-A query's `status` is `open`, `accepted`, `rejected`, `answered` or `withdrawn`. While it's open,
-`waiting_for` is `editor` if its latest entry is the author's, and otherwise `author`.
+## Limits
+An author has up to 200 manuscripts. Each has up to 4,000,000 bytes of text, 10,000 queries, 10,000
+stets and 100 people. On each query the author has 20 replies, and the editors 20 between them. A title
+takes 1,000 bytes, a question, a note or an answer 4,000, and a quote or wording 10,000.
 
-**Settling only what you've read.** A query's `last_reply` is the number of its latest entry, which is
-0 until someone replies. With an accept, a reject or an answer, send the number of the last entry
-that you read as `last_reply`. If that isn't the latest, you get 409 `stale_reply` and the query stays
-open, though any other refusal comes first. **If it's left out or null, it isn't checked,** and you may
-settle a note that you never saw. Anything else that isn't an integer gets 400.
+## Memory
+Every book is kept in memory with its queries and replies, and none of them can be deleted.
+`STET_MEMORY` sets the limit, as in `STET_MEMORY=1G tmp/main`. Without it, that's the container's limit
+or the machine's whole memory.
 
-**Spans.** `start` and `end` count bytes of UTF-8, and `end` isn't included. To name a span, send the
-`revision` of the text that you read, where the span starts, and its words as `quote`. An empty
-`quote` is a place to insert, and an empty `wording` deletes. Spans that only touch don't overlap,
-and text that's inserted at a span's edge stays outside it. If an accepted edit overlaps a query,
-the query's span takes in the new wording, and it can then no longer be accepted.
+**Give it 300 MB, plus 10 MB for each book of 4 MB, or 2.5 MB for each of 600 KB** (a novel of about
+100,000 words).
 
-**Working from an earlier copy.** A query or a stet may name any earlier `revision`, with `start` and
-`quote` as they were then. The reply gives its place in the latest text. If that revision didn't have
-the quote at `start`, it gets `wrong_quote`. It only gets `stale_revision` if:
-- An edit that was accepted since then overlaps the quote, or inserted text at the very place that an
-  empty quote names, even if it was a deletion that brought the two together. An edit that only
-  touches its edge does no harm.
-- The revision is negative, or the book hasn't reached it.
-- The revision was already out of date when the service was upgraded to keep a record of edits.
+| `STET_MEMORY` | Choose it for this many 4 MB books | Or this many of 600 KB | Requests began to fail at |
+|-|-|-|-|
+| `500M` | 20 | 80 | 80 of 4 MB, or 544 of 600 KB |
+| `1G` | 70 | 280 | 170, or 1,139 |
+| `2G` | 170 | 680 | 346, or 2,307 |
 
-**Refusals** look like `{"error":"overlaps_stet","message":"…"}`, and change nothing. Someone outside
-the team gets 404, and the wrong role 403. The main 409s are `overlaps_edit`, `overlaps_stet`,
-`already_settled`, `no_wording`, `author_replied`, `too_many_replies`, `unresolved_queries`,
-`wrong_quote` and `stale_revision`. `stale_offer` means that the offer you named isn't the latest.
+Each choice was measured on the built server, with 100 settled queries on every book. Each query had a
+question and a note of 200 bytes, and every write had an `idempotency-key`. After a restart it served
+eight readers at once, an accept, a login and the largest upload. The last column is for books with
+one query each, so don't plan on it. A query like those takes about 3 KB while its keys last, so add
+7 MB for every 1,000 more. Long threads take far more: one query's replies can come to 560 KB.
 
-**Limits.** An author has up to 200 manuscripts. Each has up to 4,000,000 bytes of text, 10,000
-queries, 10,000 stets and 100 people. On each query the author has 20 replies, and the editors 20
-between them. A title takes 1,000 bytes, a question, a note or an answer 4,000, and a quote or
-wording 10,000. Replies are kept in memory too, and one query's can come to 560 KB.
+**If memory fills,** writes get 507, 503 or 500, and a large book can get 503 even when it's only read.
+Signing up can fail too. With `200M`, that began at about 30 books of 4 MB. The log warns earlier, with
+"half of memory is used". Nothing that was saved is lost, but a restart alone won't help. To recover:
+1. Stop the service, and start it on the same `DATA` with a larger `STET_MEMORY`, chosen as above. The
+   machine or container has to have that much.
+2. Retry each write that failed, under its `idempotency-key`. If it had none, look first, since one
+   that got a 500 or a 503 may have been saved.
 
 ## What's proved
-The proofs trust the server library's store and sign-in, and cover calls that don't panic. They go by
-the roles that are saved. That the person whom an author names gets the role that was asked for, or
-loses it, is only tested.
+`stet prove` proves the points below. Those marked † hold for every route, including any that's added
+later. The others hold for today's routes, once a request has been read and its fields found valid.
+[What the proofs rest on](#what-the-proofs-rest-on) gives their limits.
 
-A query is *overtaken* once another's edit overlaps its words, or inserts at the very place where
-it's waiting to insert. It can then no longer be accepted.
+### If you're the author
+- Your title and text are saved as you sent them.
+- Only you choose the team, mark stets, and accept, reject or answer queries. Once you've replied to a
+  query, nobody else settles it. †
+- Your text changes only when you accept an edit. That query's latest offer then takes the place of its
+  span, and the rest stays as it was. †
+- Stet words and accepted wording never change, and no accepted edit overlaps them. †
+- You can accept an offer on an open query exactly when it's the latest, has no conflict and leaves the
+  text within its limit. The very offer that you named goes in, and a refusal changes nothing.
+- You can reject an open query exactly when you name its latest offer, and you can answer any open query.
+- The exception to those two points is a `last_reply` that isn't the number of the query's latest entry.
+  With one, you're always refused.
+- Marking a stet marks no other words in the book, and settles none of its queries.
 
-**For every route, including any that's added later** (src/state.stet and src/main.stet):
-- A text changes only when an edit is accepted. What's then saved is the old text with that query's
-  latest offer in place of its span, and the edit overlaps no stet or accepted edit.
-- Only an accepted edit moves a query or a stet. Each keeps its own place, even if it's empty or the
-  same words stand elsewhere.
-- A query's span holds the words that its editor quoted, until it's accepted or overtaken. Nothing
-  but such an edit overtakes it, and that's never undone.
-- An accepted query's span holds its latest offer. Stet words and accepted wording never change.
-- `revision` goes up by one when an edit is accepted, and never changes otherwise.
-- Each accepted edit is recorded as it was made, and that record never changes.
-- Only a book's editors raise queries, and each starts open. Only its author accepts, rejects or
-  answers them, marks stets and chooses the team. A query is settled once, and no query or stet is
-  dropped.
+### If you're an editor
+- Only a book's editors raise queries, and each starts open. †
+- Your query's span holds the words that you quoted, until it's accepted or overtaken. Once it's
+  accepted, the span holds its latest offer. †
+- Your query is overtaken only by an accepted edit on its words or at its place, and that's never
+  undone. †
+- Only the editor whose name is on a query withdraws it. †
+- You can withdraw an open query that has your name exactly when the author hasn't replied to it.
+
+### If you're a typesetter
+- You get the book's title, text and revision exactly when no query is open.
+- You can't read its text while a query is open, and can never read its edits, queries, replies, answers
+  or stets. †
+- While you wait, each route for the text, queries, replies and stets refuses you in the same way
+  whatever they hold. You can still see the title, the team and how many queries are open.
+
+### For the author and the editors alike
+- A book's title, text, edits, queries, replies and stets are read only for its team. †
 - Only the author and the editors reply, each for their own side, and only to an open query. A saved
-  reply is never changed, moved or dropped.
-- Only the editor whose name is on a query withdraws it. That this is the name of whoever raised it
-  is only tested. Once the author has replied to a query, nobody else settles it.
-- A book's title, text, edits, queries, replies and stets are read only for its team. A typesetter
-  can't read its edits, queries, replies, answers or stets, nor its text while a query is open.
-  This doesn't cover a request that's repeated under its `idempotency-key`, which gets a stored reply.
-  Today's routes refuse a former editor's repeat, but that's only tested, and a new route needs its
-  own check.
+  reply is never changed, moved or dropped. †
+- A query is settled once, and no query or stet is dropped. †
+- Only an accepted edit moves a query or a stet. Each keeps its own place, even if it's empty or the same
+  words stand elsewhere. †
+- The revision goes up by one when an edit is accepted, and never changes otherwise. Each edit is
+  recorded as it was made, and that record never changes. †
+- You can always get the title and the text, with its revision.
+- An editor's query or the author's stet is taken exactly when its words can be followed to the latest
+  text and the book has room for it. It's saved where those words now stand, and the response says where.
+  Neither changes a text or its revision.
+- Words in the latest revision are found exactly when the quote is at `start`. They can then be followed
+  past an edit, and move with the text around them, unless that edit would overtake a query on them.
+- A reply is taken exactly when its query is open, its side has had fewer than 20 there, and any wording
+  differs from the quote and has no conflict. It's saved as it was sent, under the sender's name, and
+  changes nothing else.
+- Each way of settling settles the query that was named, and no other.
+- A single query is shown with its saved quote, question, answer, status and place, its latest offer's
+  number and wording, its latest entry's number, and whose turn it is. Its entries are shown as they were
+  saved, in order.
 
-That a span holds its quote or its accepted offer is proved for data that only this service has
-written, starting from an empty folder.
-
-**For sign-up** (src/main.stet and src/join_code.stet):
-- Nobody is signed up until their request has passed the check of the join code. That passes exactly
-  when no code was read at startup, or the request's `code` equals it byte for byte. Reading
-  `JOIN_CODE` is only tested.
+### If you run the service
+- Nobody is signed up until their request has passed the check of the join code. That passes exactly when
+  no code was read at startup, or the request's `code` equals it byte for byte.
 - Nothing uses the server library's other ways to make an account. The list of those is kept by hand.
 
-**For today's routes,** once a request has been read and its fields have been found valid:
-- An upload's title and text are saved as they were sent. Anyone on the team gets them, with the
-  text's revision, except a typesetter while a query is open.
-- A single query is shown with its saved quote, question, answer, status and place, its latest offer's
-  number and wording, its latest entry's number, and whose turn it is. Its entries are shown as they
-  were saved, in order.
-- An editor's query or the author's stet is taken exactly when its words can be followed to the
-  latest text and the book has room for it. It's saved where those words now stand, and the reply says
-  where. Neither changes a text or its revision.
-- Words in the latest revision are found exactly when the quote is at `start`. They can then be
-  followed past each edit, and move with the text around them, unless that edit would overtake a query
-  on them. This is proved for one edit, from the rules above. That those are the rules that it needs
-  was checked by reading.
-- Marking a stet marks no other words in the book, and settles none of its queries.
-- A reply is taken exactly when its query is open, its side has had fewer than 20 there, and any
-  wording differs from the quote and has no conflict. It's saved as it was sent, under the sender's
-  name, and changes nothing else.
-- An accept, a reject or an answer that has a `last_reply` is refused unless that's the number of the
-  query's latest entry. The next two points are about those that have that number, or none.
-- The author can accept an offer on an open query exactly when it's the latest, leaves the text within
-  its limit, overlaps no stet or accepted edit, and hasn't been overtaken. What goes into the text is
-  the wording of the very offer that they named, and a refusal changes nothing.
-- The author can reject an open query exactly when they name its latest offer, and can answer any
-  open query. The editor whose name is on an open query can withdraw it exactly when the author hasn't
-  replied. Each way of settling settles the query that was named, and no other.
-- While a query is open, a typesetter is refused by each route for the book's text, queries, replies
-  and stets, and the refusal is the same whatever those hold (src/privacy.stet). They can still see
-  the title, the team and how many queries are open. Timing isn't covered.
+### What the proofs rest on
+- They trust the server library's store and sign-in, and cover calls that don't panic.
+- They go by the roles and names that are saved.
+- That a span holds its quote or its accepted offer is proved for data that only this service has
+  written, starting from an empty folder.
+- Following words is proved for one edit, from the points marked †. That those are the points that it
+  needs was checked by reading.
+- The points on who may read a book don't cover timing. Nor do they cover a request that's repeated under
+  its `idempotency-key`, which gets a stored response.
 
-**Also only tested:**
-- That each route reads its request rightly, including `offer` and `last_reply`, passes it to the
-  proved code and sends back the result.
-- What the lists of manuscripts, queries, stets and people hold, and that a bad `from` is refused.
-- Which refusal a query, a stet, a reply, an accept, a reject, an answer or a withdrawal gets, when
-  it's refused.
-- That an upload or a change to the team is taken when it should be, and their quotas.
-- That no write to a manuscript or its team ignores what's in its body, and that no route for
-  manuscripts ignores a name in its query string.
-- That a short join code stops the service, that no route makes an account without the code, and that
-  a refusal is the same for a name that's taken. The code is in no reply, log line or saved data.
-- That whoever can sign up can be put on a team by their name.
-- That on the whole server nothing an outsider is sent depends on whether a book exists, and nothing
-  a waiting typesetter is sent depends on its words.
-- That a write that's retried under its key within seven days is done once.
-- Requests that arrive together, and that each write to a manuscript is saved whole or not at all,
+## What's only tested
+`stet test --scripts` tests these points, and no proof covers them.
+- Requests that arrive together keep the rules. Each write to a manuscript is saved whole or not at all,
   and outlasts crashes and disk faults once it's acknowledged.
+- A write that's retried under its key within seven days is done once. Today's routes refuse a former
+  editor's retry, but a new route needs its own check.
+- Each route reads its request rightly, including `offer` and `last_reply`, passes it to the proved code
+  and sends back the result.
+- No write to a manuscript or its team ignores what's in its body, and no route for manuscripts ignores a
+  name in its query string.
+- A query, a stet, a reply, an accept, a reject, an answer or a withdrawal that's refused gets the right
+  refusal.
+- The lists of manuscripts, queries, stets and people hold what they should, and a bad `from` is refused.
+- An upload or a change to the team is taken when it should be, within its quota. The person whom an
+  author names gets the role that was asked for, or loses it.
+- Whoever can sign up can be put on a team by their name.
+- The name on a query is that of whoever raised it.
+- `JOIN_CODE` is read rightly, and a short one stops the service. No route makes an account without the
+  code, and the refusal is the same for a name that's taken. The code is in no response, log line or saved
+  data.
+- On the whole server, nothing that an outsider is sent depends on whether a book exists, and nothing that
+  a waiting typesetter is sent depends on its words.
 
 Spans and conflicts are also compared with a model that has no offsets, and late queries with ones
 that were raised in time. test/largest.stet takes the largest text, query and thread of replies
